@@ -1,0 +1,44 @@
+// Grows a random roost from the outside in, so that it's as crowded as it can be and still empty.
+import random { Rng }
+import ./comb { Axis, Cell }
+import ./roost { Roost }
+
+data Perch { cell: Cell, wings: Axis }
+
+// Hangs bats one at a time until there's no room for another that would leave by the last wave.
+pub fn grow_roost(cells: [Cell], last_wave: Int, edit rng: Rng) -> Roost {
+  var roost = Roost(), vacant = Set.of(cells)
+  while best_perch(roost, vacant, last_wave, edit rng) is some(perch) {
+    if not roost.hang(perch.cell, perch.wings) { panic("a vacant cell had no room") }
+    vacant.swap_remove(perch.cell)
+
+    // A cell that's empty when wings are aimed at it has to stay empty, or the bat would be late.
+    for cell in perch.cell.span(perch.wings) { vacant.swap_remove(cell) }
+  }
+
+  roost
+}
+
+fn best_perch(roost: Roost, vacant: Set<Cell>, last_wave: Int, edit rng: Rng) -> Perch? {
+  var best: Perch? = none, best_appeal = Int.min_value()
+  for cell in vacant {
+    for wings in Axis.all {
+      if roost.wave_along(cell, wings) > last_wave { continue }
+      perch = Perch { cell, wings }
+      chance_appeal = appeal(perch, roost, vacant) + rng.below(10)
+      if chance_appeal > best_appeal {
+        best = perch
+        best_appeal = chance_appeal
+      }
+    }
+  }
+
+  best
+}
+
+// The best perch leaves no gaps, and waits for another bat, which makes for long chains.
+fn appeal(perch: Perch, roost: Roost, vacant: Set<Cell>) -> Int {
+  gaps = perch.cell.span(perch.wings).count(cell => vacant.has(cell))
+  is_blocked = roost.wave_along(perch.cell, perch.wings) > 1
+  (if is_blocked { 6 } else { 0 }) - 16 * gaps
+}
