@@ -1,0 +1,83 @@
+// Solves a roost as a person would, by short trains of thought and with no guessing.
+import ./comb { Axis }
+import ./marks { Marks, fits }
+import ./notes { Inference, Look, Notes, allows, conclusion, infer, notes_from }
+import ./roost { Roost }
+
+// The most rounds of inference that one train of thought may take. Each round builds on the one
+// before, so a person has that much to keep in mind before they can write anything down.
+pub const deepest = 4
+
+const looks: List<Look> = [Look.blockers]
+  + Axis.all.flat_map(axis => [Look.waiter(axis, :left), :waiter(axis, :right)])
+  + Axis.all.map(axis => Look.room(axis))
+
+// Makes every inference that the notes support as they stand, and returns the ones it made.
+pub fn think_once(edit notes: Notes) -> ignorable List<Inference> {
+  claim every roost: Roost {
+    if allows(old notes, roost) { allows(notes, roost) }
+  }
+
+  ready = ready_inferences(notes)
+  for inference in ready { infer(edit notes, inference) }
+  ready
+}
+
+fn ready_inferences(notes: Notes) -> List<Inference> {
+  var ready = List<Inference>()
+  for cell, note in notes {
+    if note.mark().is_complete() { continue }
+    for look in looks {
+      inference = Inference { cell, look }
+      if conclusion(notes, inference) is not none { ready.push(inference) }
+    }
+  }
+
+  ready
+}
+
+fn marks_from(notes: Notes) -> Marks {
+  claim every roost: Roost {
+    if allows(notes, roost) { fits(roost, result) }
+  }
+
+  var marks = Marks()
+  for cell, note in notes {
+    invariant every done, mark in marks { notes.get(done) is some(it) and mark == it.mark() }
+    invariant every done, _ in notes { _rest.has(done) or marks.has(done) }
+
+    marks[cell] = note.mark()
+  }
+
+  marks
+}
+
+// Thinks until there's something new to write down, or returns none if that takes too many rounds.
+fn advance(marks: Marks, depth: Int) -> Marks? {
+  claim every roost: Roost {
+    if fits(roost, marks) and result is some(next) { fits(roost, next) }
+  }
+
+  var notes = notes_from(marks)
+  for _ in 0..depth {
+    if think_once(edit notes).is_empty() { break }
+    next = marks_from(notes)
+    if next != marks { return next }
+  }
+
+  none
+}
+
+// Writes down all that follows from the clues. Whatever it writes is true of every roost that the
+// clues could describe.
+pub fn solve(clues: Marks, depth: Int = deepest) -> Marks {
+  claim every roost: Roost {
+    if fits(roost, clues) { fits(roost, result) }
+  }
+
+  var marks = clues
+
+  // Each advance finds at least one fact, and a bat has two.
+  for _ in 0..2 * clues.size { marks = advance(marks, depth) else break }
+  marks
+}
