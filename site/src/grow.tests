@@ -1,25 +1,11 @@
 import random
 import ./comb { cells_within }
-
-// Plays out the evening as the brief tells it, without looking at any bat's number.
-fn waves_by_watching(roost: Roost) -> Map<Cell, Int> {
-  var waves = Map<Cell, Int>()
-  for wave in 1..=roost.bats.size {
-    hanging = roost.bats.keys().filter(cell => not waves.has(cell))
-    for cell in hanging {
-      if cell.span(roost.bats[cell].wings).all(other => not hanging.has(other)) {
-        waves[cell] = wave
-      }
-    }
-  }
-
-  waves
-}
+import ./helpers { waves_by_watching }
 
 test "a grown roost empties in just the order that its numbers say" (seed: u32) {
   var rng = random.new(seed)
   roost = grow_roost(cells_within(3), 7, edit rng)
-  watched = waves_by_watching(roost)
+  watched = waves_by_watching(Map.of(roost.bats.keys(), cell => (cell, roost.bats[cell].wings)))
   expect watched.size == roost.bats.size
   for cell, bat in roost.bats { expect watched[cell] == bat.wave }
 }
