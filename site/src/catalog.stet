@@ -1,0 +1,75 @@
+// The roosts that there are to play. Each has a name, from which anyone gets the same puzzle.
+import time { Date }
+import ./lessons { Lesson }
+import ./puzzle { Puzzle }
+import ./setter { Recipe, set_puzzle }
+import ./sketch { read_sketch }
+
+pub table Level | title: Str | blurb: Str                         | recipe: Recipe {
+  nook          | "Nook"     | "Small, and one step at a time"    | Recipe { radius: 2, last_wave: 5, depth: 1 }
+  bough         | "Bough"    | "Larger, with some thinking ahead" | Recipe { radius: 3, last_wave: 7, depth: 2 }
+  canopy        | "Canopy"   | "About fifty bats in long chains"  | Recipe { radius: 4, last_wave: 9, depth: 4 }
+}
+
+pub const roosts_per_level = 24
+
+pub type Number = Int where 1 <= it <= roosts_per_level
+
+pub type RoostId = lesson(Lesson) | numbered(Level, Number) | nightly(Date)
+
+pub const first_roost = RoostId.lesson(:counting)
+
+pub fn lesson_roosts() -> List<RoostId> { Lesson.all.map(lesson => RoostId.lesson(lesson)) }
+
+pub fn roosts_of(level: Level) -> List<RoostId> {
+  List.filled_by(roosts_per_level, i => RoostId.numbered(level, Number(i + 1)))
+}
+
+// Every roost but the nightly ones, from the easiest to the hardest.
+pub fn course() -> List<RoostId> {
+  lesson_roosts() + Level.all.flat_map(level => roosts_of(level))
+}
+
+// This goes in the page's address, and in the key that a game is saved under.
+pub fn RoostId.slug(self) -> Text {
+  match self {
+    :lesson(lesson) => "lesson-{Int(lesson) + 1}"
+    :numbered(level, number) => "{level.name}-{number}"
+    :nightly(date) => "night-{date}"
+  }
+}
+
+pub fn find_roost(slug: Str) -> RoostId? {
+  if slug.strip_prefix("night-") is some(date) { return :nightly(try Date.parse(date)) }
+  course().first_where(id => id.slug() == slug)
+}
+
+pub fn RoostId.title(self) -> Text {
+  match self {
+    :lesson(lesson) => "Lesson {Int(lesson) + 1}: {lesson.title}"
+    :numbered(level, number) => "{level.title} {number}"
+    :nightly(date) => "Night of {month_names[date.month - 1]} {date.day}, {date.year}"
+  }
+}
+
+const month_names: List<Text> =
+  "Jan Feb Mar Apr May Jun Jul Aug Sep Oct Nov Dec".split(' ').map(name => Text(name))
+
+pub fn RoostId.puzzle(self) -> Puzzle {
+  match self {
+    :lesson(lesson) => {
+      Puzzle.of(read_sketch(lessons.sketch(lesson))) else panic("a lesson can't be solved")
+    }
+    :numbered(level, number) => set_puzzle(level.recipe, 100 * Int(level) + number)
+    :nightly(date) => set_puzzle(Level.bough.recipe, 1_000_000 + date.day_number())
+  }
+}
+
+// The first roost after this one that isn't solved yet, going round to the start if need be.
+pub fn next_roost(after: RoostId, solved: Set<Text>) -> RoostId? {
+  all = course()
+
+  // Whoever has solved a nightly roost is past the lessons.
+  start = if all.find(after) is some(at) { at + 1 } else { Lesson.all.size }
+  (all[start..] + all[..start]).first_where(id => not solved.has(id.slug()))
+}
