@@ -1,0 +1,110 @@
+// A puzzle that's being played.
+import json { Json }
+import ./comb { Axis, Cell }
+import ./marks { Mark, Marks, fits, mark_of }
+import ./puzzle { Puzzle }
+import ./roost { Roost, Wave }
+
+// The player's reminder that a bat's wings don't open this way.
+pub data Cross { cell: Cell, axis: Axis }
+pub Cross is Json
+
+// What the player has done to a puzzle. This is what's saved, and what Undo brings back.
+pub data Sheet { marks: Marks = Map(), crosses: List<Cross> = [] }
+pub Sheet is Json
+
+pub type Move = set_wave(Wave?) | set_wings(Axis?) | toggle_cross(Axis) | erase
+
+pub type Game { pub readonly puzzle: Puzzle, pub readonly sheet: Sheet }
+  // Every bat shows its clue, whatever is played or loaded, and nothing is written in an empty
+  // cell.
+  claim every cell, clue in @puzzle.clues {
+    @sheet.marks.get(cell) is some(mark) and mark == under(clue, mark)
+  }
+  claim every cell, _ in @sheet.marks { @puzzle.clues.has(cell) }
+
+// The player's mark, with the clue written over it.
+fn under(clue: Mark, mark: Mark) -> Mark {
+  claim result.wave == if clue.wave is none { mark.wave } else { clue.wave }
+  claim result.wings == if clue.wings is none { mark.wings } else { clue.wings }
+
+  Mark { wave: clue.wave else mark.wave, wings: clue.wings else mark.wings }
+}
+
+// A saved sheet may have been changed by hand, so this keeps only what could have been played.
+pub fn Game.new(take puzzle: Puzzle, saved: Sheet = Sheet {}) -> Game {
+  var marks = Marks()
+  for cell, clue in puzzle.clues {
+    invariant every done, _ in marks { puzzle.clues.has(done) }
+    invariant every done, given in puzzle.clues {
+      _rest.has(done) or (marks.get(done) is some(mark) and mark == under(given, mark))
+    }
+
+    marks[cell] = under(clue, saved.marks.get(cell) else Mark {})
+  }
+
+  crosses =
+    saved.crosses.filter(cross => puzzle.clues.get(cross.cell) is some(clue) and clue.wings is none)
+  Game { puzzle, sheet: Sheet { marks, crosses } }
+}
+
+pub fn Game.mark(self, cell: Cell) -> Mark { @sheet.marks.get(cell) else Mark {} }
+
+pub fn Game.clue(self, cell: Cell) -> Mark { @puzzle.clues.get(cell) else Mark {} }
+
+pub fn Game.crossed_axes(self, cell: Cell) -> List<Axis> {
+  Axis.all.filter(axis => @sheet.crosses.has(Cross { cell, axis }))
+}
+
+pub fn Game.play(edit self, cell: Cell, move: Move) {
+  // A move changes no other bat, and it takes effect wherever there's no clue in the way.
+  claim every other, mark in old @sheet.marks { other == cell or @sheet.marks.get(other) == mark }
+  claim if @puzzle.clues.get(cell) is some(clue) {
+    match move {
+      :set_wave(wave) => clue.wave is not none or @mark(cell).wave == wave
+      :set_wings(wings) => clue.wings is not none or @mark(cell).wings == wings
+      :toggle_cross(_) => true
+      :erase => @mark(cell) == clue
+    }
+  }
+
+  clue = @puzzle.clues.get(cell) else return
+  var mark = @mark(cell)
+  match move {
+    :set_wave(wave) => mark.wave = wave
+    :set_wings(wings) => {
+      mark.wings = wings
+      @sheet.crosses.retain(cross => cross.cell != cell or cross.axis != wings)
+    }
+    :toggle_cross(axis) => {
+      if clue.wings is none { toggle(edit @sheet.crosses, Cross { cell, axis }) }
+      if mark.wings == axis { mark.wings = none }
+    }
+    :erase => {
+      mark = Mark {}
+      @sheet.crosses.retain(cross => cross.cell != cell)
+    }
+  }
+
+  @sheet.marks[cell] = under(clue, mark)
+}
+
+fn toggle(edit crosses: List<Cross>, cross: Cross) {
+  if crosses.has(cross) { crosses.retain(other => other != cross) } else { crosses.push(cross) }
+}
+
+pub fn Game.is_untouched(self) -> Bool { @sheet == Sheet { marks: @puzzle.clues } }
+
+// How many bats have both facts written on them, rightly or wrongly.
+pub fn Game.finished_count(self) -> Int { @sheet.marks.count((_, mark) => mark.is_complete()) }
+
+pub fn Game.is_solved(self) -> Bool {
+  // It's won just when every bat has both facts, and they describe a roost that keeps the rule. So
+  // no right answer is turned down for being different from ours.
+  claim result == (marks.are_complete(@sheet.marks) and fits(@puzzle.answer, @sheet.marks))
+  claim every roost: Roost {
+    if marks.are_complete(@sheet.marks) and fits(roost, @sheet.marks) { result }
+  }
+
+  @puzzle.answer.bats.all((cell, bat) => @mark(cell) == mark_of(bat))
+}
