@@ -1,6 +1,4 @@
-import ./comb { Cell }
 import ./helpers { waves_by_watching }
-import ./marks { Mark }
 
 fn roost(slug: Str) -> RoostId {
   find_roost(slug) else panic("there's no roost called {slug}")

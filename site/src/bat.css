@@ -1,0 +1,30 @@
+.bat { transition: rotate 0.35s cubic-bezier(0.3, 1.4, 0.6, 1); rotate: 0deg; --skin: var(--own-wings); }
+.bat[data-wings="rising"] { rotate: -60deg; }
+.bat[data-wings="falling"] { rotate: 60deg; }
+.given-wings { --skin: var(--given-wings); }
+
+.legs { fill: none; stroke: #6b4a52; stroke-width: 2.2; stroke-linecap: round; }
+.cloak { fill: #6a4c68; transition: scale 0.25s; }
+.fold { fill: none; stroke: #46304a; stroke-width: 1.6; stroke-linecap: round; }
+.belly { fill: #6a4c68; }
+.spread .cloak { scale: 0.66 0.95; }
+.spread .fold { display: none; }
+
+.wing { scale: 0.2 0.6; opacity: 0; transition: scale 0.3s, opacity 0.15s; }
+.spread .wing { scale: 1; opacity: 1; }
+.skin { fill: var(--skin); }
+.fingers { fill: none; stroke: rgb(30 15 40 / 0.35); stroke-width: 1.2; }
+
+.fur { fill: #b8703f; }
+.muzzle { fill: #e3ac78; }
+.nose, .eyes { fill: #21121c; }
+.lids { fill: none; stroke: #21121c; stroke-width: 1.3; stroke-linecap: round; }
+.eyes path { stroke: white; stroke-width: 1.6; stroke-linecap: round; }
+.eyes, .awake .lids { display: none; }
+.awake .eyes { display: inline; }
+
+/* A given number is a solid disc, and the player's own is a ring. */
+.wave-badge circle { fill: #1d1430; stroke: var(--wave); stroke-width: 1.5; }
+.wave-badge text { fill: var(--wave); font: 700 23px var(--font-sans); text-anchor: middle; }
+.wave-badge.given circle { fill: var(--wave); }
+.wave-badge.given text { fill: #1d1430; }
