@@ -5,6 +5,12 @@
 :root {
   --radius: 12px;
   --font-heading: "Iowan Old Style", "Palatino Linotype", Palatino, Georgia, "Liberation Serif", serif;
+  --foreground: #f6effa;
+  --muted-foreground: #c0b3d4;
+  --ink: #1d1430;
+  --line: rgb(255 255 255 / 0.14);
+  --tile: rgb(255 255 255 / 0.06);
+  --tile-hover: rgb(255 255 255 / 0.13);
   --given-wings: #f0cf9c;
   --own-wings: #7fd0f0;
 }
@@ -23,3 +29,7 @@ body { background: none; }
 [data-wave="7"] { --wave: #6fd2f5; }
 [data-wave="8"] { --wave: #6fe6c6; }
 [data-wave="9"] { --wave: #b4ee8a; }
+
+[data-wings="level"] { --slant: 0deg; }
+[data-wings="rising"] { --slant: -60deg; }
+[data-wings="falling"] { --slant: 60deg; }

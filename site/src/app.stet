@@ -1,9 +1,17 @@
+// The page: a roost against the sky, with its controls beside it.
 import ./board { Board }
-import ./catalog { RoostId }
-import ./game { Game }
+import ./panel { Panel }
 import ./sky { Sky }
 
 view Page() {
-  <Sky/>
-  <main style.height="100dvh"><Board game={Game(RoostId.numbered(:bough, 1).puzzle())}/></main>
+  <div class="page">
+    <Sky/>
+    <header>
+      <h1>"Room to Spread Their Wings"</h1>
+    </header>
+    <main>
+      <div class="stage"><Board/></div>
+      <Panel/>
+    </main>
+  </div>
 }

@@ -1,13 +1,20 @@
-.bat { transition: rotate 0.35s cubic-bezier(0.3, 1.4, 0.6, 1); rotate: 0deg; --skin: var(--own-wings); }
-.bat[data-wings="rising"] { rotate: -60deg; }
-.bat[data-wings="falling"] { rotate: 60deg; }
+.bat {
+  --skin: var(--own-wings);
+  rotate: var(--slant, 0deg);
+  transition: rotate 0.35s cubic-bezier(0.3, 1.4, 0.6, 1);
+}
+
 .given-wings { --skin: var(--given-wings); }
 
 .legs { fill: none; stroke: #6b4a52; stroke-width: 2.2; stroke-linecap: round; }
 .cloak { fill: #6a4c68; transition: scale 0.25s; }
 .fold { fill: none; stroke: #46304a; stroke-width: 1.6; stroke-linecap: round; }
 .belly { fill: #6a4c68; }
-.spread .cloak { scale: 0.66 0.95; }
+
+/* The body dims once the wings are out, so that the eye follows their line and not its own. */
+.spread .cloak, .spread .belly { fill: #4d3753; }
+.spread .legs { stroke: #4d3753; }
+.spread .cloak { scale: 0.6 0.85; }
 .spread .fold { display: none; }
 
 .wing { scale: 0.2 0.6; opacity: 0; transition: scale 0.3s, opacity 0.15s; }
@@ -24,7 +31,7 @@
 .awake .eyes { display: inline; }
 
 /* A given number is a solid disc, and the player's own is a ring. */
-.wave-badge circle { fill: #1d1430; stroke: var(--wave); stroke-width: 1.5; }
+.wave-badge circle { fill: var(--ink); stroke: var(--wave); stroke-width: 1.5; }
 .wave-badge text { fill: var(--wave); font: 700 23px var(--font-sans); text-anchor: middle; }
 .wave-badge.given circle { fill: var(--wave); }
-.wave-badge.given text { fill: #1d1430; }
+.wave-badge.given text { fill: var(--ink); }

@@ -1,3 +1,14 @@
-.board { display: block; width: 100%; height: 100%; overflow: visible; user-select: none; }
-.hollow { fill: #1d1430; fill-opacity: 0.88; transition: fill 0.3s; }
-.hollow[data-wave] { fill: color-mix(in oklab, var(--wave) 16%, #1d1430); }
+.board { display: block; width: 100%; height: 100%; overflow: visible; user-select: none; -webkit-user-select: none; }
+.hollow { fill: var(--ink); fill-opacity: 0.92; transition: fill 0.3s; }
+.hollow[data-wave] { fill: color-mix(in oklab, var(--wave) 18%, var(--ink)); }
+
+.perch { cursor: pointer; outline: none; -webkit-tap-highlight-color: transparent; }
+.target { fill: transparent; }
+@media (hover: hover) { .perch:hover .target { fill: rgb(255 255 255 / 0.07); } }
+
+.selection, .wingtip { stroke: #fff6e0; stroke-linejoin: round; pointer-events: none; }
+.selection { fill: rgb(255 246 224 / 0.04); stroke-width: 4; }
+.board:has(:focus-visible) .selection { stroke-width: 6; }
+.wingtip { fill: rgb(255 246 224 / 0.07); stroke-width: 2; stroke-dasharray: 5 5; opacity: 0.75; }
+
+.cross { fill: none; stroke: var(--own-wings); stroke-width: 2.4; stroke-linecap: round; rotate: var(--slant); }

@@ -1,37 +1,74 @@
 // The roost as it's played.
 import ./bat { Bat, WaveBadge }
 import ./branches { Branches }
-import ./comb { Cell }
-import ./game { Game }
+import ./comb { Axis, Cell }
+import ./labels { describe_bat }
 import ./layout { frame_around, gaps, hexagon, place }
-import ./marks { Mark }
+import ./session
 
-pub view Board(game: Game) {
-  live bats = game.puzzle.clues.keys()
-  live cells = @bats + gaps(game.puzzle.clues)
+pub view Board() {
+  live clues = session.game.puzzle.clues
+  live bats = @clues.keys()
+  live cells = @bats + gaps(@clues)
   live frame = frame_around(@cells)
 
   <svg
     class="board"
     viewBox="{@frame.left} {@frame.top} {@frame.width} {@frame.height}"
+    style.max-height="{@frame.height * 1.7}px"
     role="group"
     aria-label="The roost"
   >
     for cell in @bats key cell {
-      <path class="hollow" data-wave={game.mark(cell).wave} d={hexagon} transform={place(cell)}/>
+      <path
+        class="hollow"
+        data-wave={session.game.mark(cell).wave}
+        d={hexagon}
+        transform={place(cell)}
+      />
     }
     <Branches cells={@cells}/>
-    for cell in @bats key cell {
-      <Perch cell={cell} mark={game.mark(cell)} clue={game.clue(cell)}/>
-    }
+    if not session.is_solved { <Selection cell={session.selected}/> }
+    for cell in @bats key cell { <Perch cell={cell}/> }
   </svg>
 }
 
-view Perch(cell: Cell, mark: Mark, clue: Mark) {
-  <g class="perch" transform={place(cell)} data-wave={mark.wave}>
-    <Bat mark={mark} clue={clue}/>
-    if mark.wave is some(wave) {
-      <WaveBadge wave={wave} is_given={clue.wave is not none}/>
+// This outlines the selected bat, and the two cells that its wings need.
+view Selection(cell: Cell) {
+  if session.game.mark(cell).wings is some(axis) {
+    for tip in cell.span(axis) key tip {
+      <path class="wingtip" d={hexagon} transform="{place(tip)} scale(0.84)"/>
+    }
+  }
+  <path class="selection" d={hexagon} transform={place(cell)}/>
+}
+
+view Perch(cell: Cell) {
+  live mark = session.game.mark(cell)
+  live clue = session.game.clue(cell)
+  live is_selected = cell == session.selected
+
+  <g
+    class="perch"
+    id="bat_{cell.q}_{cell.r}"
+    transform={place(cell)}
+    data-wave={@mark.wave}
+    role="button"
+    aria-label={describe_bat(session.game, cell)}
+    aria-pressed={@is_selected}
+    tabindex={if @is_selected { 0 } else { -1 }}
+    on.click={session.select(cell)}
+  >
+    <path class="target" d={hexagon}/>
+    for axis in session.game.crossed_axes(cell) key axis { <CrossedOut axis={axis}/> }
+    <Bat mark={@mark} clue={@clue}/>
+    if @mark.wave is some(wave) {
+      <WaveBadge wave={wave} is_given={@clue.wave is not none}/>
     }
   </g>
+}
+
+// A small cross at each end of an axis.
+view CrossedOut(axis: Axis) {
+  <path class="cross" data-wings={axis.name} d="M-36 -4l8 8m0 -8l-8 8M28 -4l8 8m0 -8l-8 8"/>
 }

@@ -70,10 +70,20 @@ fn sprigs(cells: [Cell]) -> List<Sprig> {
   found
 }
 
+// The comb hangs by two vines, from the ends of its top row to far above the window.
+fn vines_path(cells: [Cell]) -> Text {
+  top_row = cells.filter(cell => cells.all(other => cell.r <= other.r))
+  left = center(top_row.min_by(cell => cell.q) else return "")
+  right = center(top_row.max_by(cell => cell.q) else return "")
+  "M{text_of(left.x, left.y - 50.0)}c-10 -60 22 -110 6 -190s10 -300 0 -900"
+    + "M{text_of(right.x, right.y - 50.0)}c14 -50 -14 -120 8 -200s-10 -300 0 -900"
+}
+
 pub view Branches(cells: [Cell]) {
   live path = branches_path(cells)
 
   <g class="branches" aria-hidden="true">
+    <path class="vines" d={vines_path(cells)}/>
     for i, sprig in sprigs(cells) key i {
       <g transform={sprig.transform}>
         <path class="leaf shaded" d="M0 0C-4 -12 -14 -18 -27 -15C-23 -3 -12 2 0 0Z"/>

@@ -29,6 +29,9 @@ pub fn Cell.beside(self, axis: Axis, side: Side) -> Cell {
 // The two cells that a bat here has to find empty before it can open its wings along this axis.
 pub fn Cell.span(self, axis: Axis) -> List<Cell> { [@left(axis), @right(axis)] }
 
+// How far across this cell is, in half cells, since each row is shifted by that much.
+pub fn Cell.column(self) -> Int { 2 * Int(@q) + @r }
+
 // How many steps this cell is from the middle of the comb.
 pub fn Cell.ring(self) -> Int { max(max(Int(@q).abs(), Int(@r).abs()), (Int(@q) + @r).abs()) }
 

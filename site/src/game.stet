@@ -93,6 +93,10 @@ fn toggle(edit crosses: List<Cross>, cross: Cross) {
   if crosses.has(cross) { crosses.retain(other => other != cross) } else { crosses.push(cross) }
 }
 
+pub fn Game.can_erase(self, cell: Cell) -> Bool {
+  @mark(cell) != @clue(cell) or not @crossed_axes(cell).is_empty()
+}
+
 pub fn Game.is_untouched(self) -> Bool { @sheet == Sheet { marks: @puzzle.clues } }
 
 // How many bats have both facts written on them, rightly or wrongly.

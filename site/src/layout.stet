@@ -1,5 +1,5 @@
 // Where the cells go in the picture. Its y points down, as on the screen.
-import ./comb { Axis, Cell, Side }
+import ./comb { Axis, Cell }
 import ./marks { Marks }
 
 // From the middle of a cell to its corners, and to its sides.
@@ -11,11 +11,8 @@ pub data Point { x: F64, y: F64 }
 pub data Frame { left: F64, top: F64, width: F64, height: F64 }
 
 pub fn center(cell: Cell) -> Point {
-  Point { x: to_side * F64(column(cell)), y: 1.5 * to_corner * F64(cell.r) }
+  Point { x: to_side * F64(cell.column()), y: 1.5 * to_corner * F64(cell.r) }
 }
-
-// Columns are half a cell wide, since each row is shifted by that much.
-fn column(cell: Cell) -> Int { 2 * Int(cell.q) + cell.r }
 
 // The SVG transform that moves a drawing from the origin to this cell.
 pub fn place(cell: Cell) -> Text {
@@ -43,11 +40,14 @@ pub fn gaps(marks: Marks) -> List<Cell> {
 
 // The part of the picture that holds these cells, with a margin for the leaves.
 pub fn frame_around(cells: [Cell]) -> Frame {
-  xs = cells.map(cell => column(cell))
-  ys = cells.map(cell => Int(cell.r))
-  (left, right) = (F64(xs.min() else 0) * to_side - 66.0, F64(xs.max() else 0) * to_side + 66.0)
-  (top, bottom) = (F64(ys.min() else 0) * 75.0 - 76.0, F64(ys.max() else 0) * 75.0 + 76.0)
-  Frame { left, top, width: right - left, height: bottom - top }
+  var low = Point { x: 1e9, y: 1e9 }, high = Point { x: -1e9, y: -1e9 }
+  for cell in cells {
+    at = center(cell)
+    low = Point { x: min(low.x, at.x - to_side - 14.0), y: min(low.y, at.y - to_corner - 28.0) }
+    high = Point { x: max(high.x, at.x + to_side + 14.0), y: max(high.y, at.y + to_corner + 28.0) }
+  }
+
+  Frame { left: low.x, top: low.y, width: high.x - low.x, height: high.y - low.y }
 }
 
 // A number from 0 to 1 that looks random, but is always the same for this cell and purpose.

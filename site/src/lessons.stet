@@ -18,9 +18,9 @@ pub table advice(lesson: Lesson) -> Str {
 pub fn sketch(lesson: Lesson) -> Str {
   match lesson {
     :counting => `
-      ..  ?-  ?\  ?/
-        ?\  ?-  ..  ?-
-      ..  ?-  ?/  ?\
+      ..  ?\  ?/  ?-
+        ?-  ..  ?-  ?/
+      ..  ?/  ?\  ?-
       `
     :wings => `
       ..  1?  1?  2?

@@ -1,0 +1,24 @@
+.page { display: grid; grid-template-rows: auto 1fr; min-height: 100dvh; overflow: clip; }
+
+header { position: relative; z-index: 1; display: flex; align-items: center; gap: 6px; padding: 14px 28px 6px; }
+h1 { flex: 1; margin: 0; color: #ffeccb; font-size: 1.6rem; font-weight: 500; font-style: italic; }
+
+main {
+  display: grid;
+  grid-template-columns: minmax(0, 1fr) 380px;
+  align-items: start;
+  gap: 28px;
+  width: 100%;
+  max-width: 1400px;
+  margin: 0 auto;
+  padding: 8px 28px 20px;
+}
+
+.stage { position: sticky; top: 0; display: flex; align-items: center; height: calc(100dvh - 92px); }
+
+@media (max-width: 820px) {
+  header { padding: 8px 8px 0 14px; gap: 0; }
+  h1 { font-size: 1.1rem; }
+  main { grid-template: 1fr auto / minmax(0, 1fr); align-items: center; gap: 0; padding: 0; }
+  .stage { position: static; height: min(96vw, 50dvh); padding: 0 4px; }
+}

@@ -1,0 +1,40 @@
+.pad { display: grid; gap: 14px; }
+fieldset { display: block; min-width: 0; margin: 0; padding: 0; border: 0; }
+legend { margin-bottom: 6px; padding: 0; font-size: 0.85rem; font-weight: 600; }
+legend small { font: inherit; font-weight: 400; color: var(--muted-foreground); }
+
+button { min-width: 0; height: auto; box-shadow: none; touch-action: manipulation; }
+button:disabled { opacity: 0.35; }
+button:disabled[aria-pressed="true"] { opacity: 0.8; }
+
+.waves { display: flex; gap: 4px; }
+.wave {
+  flex: 1;
+  min-height: 44px;
+  padding: 0;
+  border: 1px solid color-mix(in oklab, var(--wave) 45%, transparent);
+  background: color-mix(in oklab, var(--wave) 10%, transparent);
+  color: var(--wave);
+  font-size: 1.25rem;
+  font-weight: 700;
+}
+
+.wave:enabled:hover { background: color-mix(in oklab, var(--wave) 25%, transparent); }
+.wave[aria-pressed="true"], .wave[aria-pressed="true"]:enabled:hover { background: var(--wave); color: var(--ink); }
+
+.axes { display: grid; grid-template-columns: repeat(3, 1fr); gap: 6px; }
+.axis { display: grid; gap: 2px; }
+.axis button { border: 1px solid var(--line); background: var(--tile); color: var(--foreground); }
+.axis button:enabled:hover { background: var(--tile-hover); }
+.axis button[aria-pressed="true"] { border-color: var(--own-wings); background: rgb(127 208 240 / 0.2); }
+.choose { flex-direction: column; gap: 2px; padding: 8px 4px 6px; border-radius: 12px 12px 3px 3px; }
+.choose svg { width: 56px; height: 56px; }
+.cell { fill: var(--ink); stroke: #8a5a3f; stroke-width: 3; }
+.rule-out { min-height: 30px; padding: 0; gap: 4px; border-radius: 3px 3px 12px 12px; font-size: 0.78rem; font-weight: 400; }
+
+@media (max-width: 820px) {
+  .pad { gap: 8px; }
+  legend { margin-bottom: 3px; font-size: 0.78rem; }
+  .choose { flex-direction: row; gap: 6px; padding: 3px 4px; }
+  .choose svg { width: 38px; height: 38px; }
+}

@@ -1,0 +1,50 @@
+.panel {
+  position: relative;
+  display: flex;
+  flex-direction: column;
+  gap: 16px;
+  padding: 20px;
+  border: 1px solid var(--line);
+  border-radius: 22px;
+  background: rgb(24 16 44 / 0.88);
+  box-shadow: 0 18px 50px rgb(15 8 30 / 0.4);
+}
+
+h2, p { margin: 0; }
+h2 { font-size: 1.4rem; line-height: 1.2; }
+
+.standing { display: grid; gap: 4px; }
+.standing p { color: var(--muted-foreground); font-size: 0.85rem; }
+progress { width: 100%; height: 5px; margin-top: 4px; }
+
+.advice { color: #ffeccb; font-size: 0.96rem; line-height: 1.45; }
+.tip { color: var(--muted-foreground); }
+
+.tools { display: flex; gap: 4px; }
+.tools button {
+  flex: 1;
+  flex-direction: column;
+  gap: 3px;
+  min-width: 0;
+  height: auto;
+  padding: 7px 0 5px;
+  border: 0;
+  background: none;
+  box-shadow: none;
+  font-size: 0.78rem;
+  white-space: nowrap;
+  touch-action: manipulation;
+}
+
+.tools button:enabled:hover { background: var(--tile-hover); }
+
+.message { padding-top: 14px; border-top: 1px solid var(--line); font-size: 0.94rem; line-height: 1.45; }
+
+@media (max-width: 820px) {
+  .panel { gap: 8px; padding: 12px 14px 16px; border-width: 1px 0 0; border-radius: 20px 20px 0 0; }
+  h2 { font-size: 1.1rem; }
+  .standing { grid-template-columns: 1fr auto; align-items: baseline; }
+  progress { grid-column: 1 / -1; margin: 0; }
+  .advice { font-size: 0.86rem; line-height: 1.35; }
+  .message { padding-top: 8px; font-size: 0.88rem; }
+}

@@ -1,0 +1,46 @@
+// The column beside the roost, which says how the game stands and has its controls.
+import icons { Icon }
+import ./lessons { advice }
+import ./pad { Pad }
+import ./session
+
+pub view Panel() {
+  <aside class="panel" aria-label="Controls">
+    <Standing/>
+    if session.is_solved {
+      <p>"Solved."</p>
+    } else {
+      if session.id is :lesson(lesson) { <p class="advice">{advice(lesson)}</p> }
+      <Pad/>
+      <Tools/>
+      <Message/>
+    }
+  </aside>
+}
+
+view Standing() {
+  live bat_count = session.game.puzzle.clues.size
+  live finished = session.game.finished_count()
+
+  <div class="standing">
+    <h2>{session.id.title()}</h2>
+    <p>"{@finished} of {@bat_count} bats awake"</p>
+    <progress aria-label="Bats awake" value={@finished} max={@bat_count}></progress>
+  </div>
+}
+
+view Tools() {
+  live can_erase = session.game.can_erase(session.selected)
+
+  <div class="tools">
+    <button disabled={not @can_erase} on.click={session.play(:erase)}>
+      <Icon name={icons.eraser}/>"Erase"
+    </button>
+  </div>
+}
+
+view Message() {
+  <div class="message" role="status">
+    <p class="tip">"Pick a bat, and then choose its wave and its wings."</p>
+  </div>
+}
