@@ -33,8 +33,17 @@ view Tools() {
   live can_erase = session.game.can_erase(session.selected)
 
   <div class="tools">
+    <button disabled={not session.history.can_undo()} on.click={session.undo()}>
+      <Icon name={icons.undo_2}/>"Undo"
+    </button>
+    <button disabled={not session.history.can_redo()} on.click={session.redo()}>
+      <Icon name={icons.redo_2}/>"Redo"
+    </button>
     <button disabled={not @can_erase} on.click={session.play(:erase)}>
       <Icon name={icons.eraser}/>"Erase"
+    </button>
+    <button disabled={session.game.is_untouched()} on.click={session.start_over()}>
+      <Icon name={icons.rotate_ccw}/>"Start over"
     </button>
   </div>
 }

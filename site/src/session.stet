@@ -1,21 +1,34 @@
 // The game that's on the screen, and all that the player can do to it.
+import storage
+import extra/undo { History }
 import ./catalog { first_roost }
 import ./comb { Axis, Cell }
-import ./game { Game, Move }
+import ./game { Game, Move, Sheet }
+import ./progress { Progress }
 import ./roost { Wave }
 
-pub var id = first_roost
-pub var game = Game(@id.puzzle())
-pub var selected = @game.puzzle.clues.keys()[0]
+// If another tab has played, Undo here would wipe out its moves.
+live saved = storage.slot("progress", Progress {}, on.outside_change: @history.clear())
 
+pub var id = first_roost
+live puzzle = @id.puzzle()
+
+pub var selected = @puzzle.clues.keys()[0]
+pub var history = History<Sheet>.new()
+
+pub live progress = @saved.value
+pub live game = Game(@puzzle, saved: @progress.sheets.get(@id.slug()) else Sheet {})
 pub live is_solved = @game.is_solved()
-pub live wave_count = @game.puzzle.answer.wave_count()
+pub live wave_count = @puzzle.answer.wave_count()
 
 pub fn select(cell: Cell) { @selected = cell }
 
 // Makes a move on the selected bat. A solved roost is left as it is.
 pub fn play(move: Move) {
-  if not @is_solved { @game.play(@selected, move) }
+  if @is_solved { return }
+  var next = copy @game
+  next.play(@selected, move)
+  step_to(next.sheet)
 }
 
 // Choosing what a bat already shows takes it off again.
@@ -25,4 +38,28 @@ pub fn toggle_wave(wave: Wave) {
 
 pub fn toggle_wings(axis: Axis) {
   play(:set_wings(if @game.mark(@selected).wings == axis { none } else { axis }))
+}
+
+// This doesn't ask first, since it's one more step that Undo can take back.
+pub fn start_over() { step_to(Game(@puzzle).sheet) }
+
+pub fn undo() {
+  var sheet = copy @game.sheet
+  if not @is_solved and @history.undo(edit sheet) { save(sheet) }
+}
+
+pub fn redo() {
+  var sheet = copy @game.sheet
+  if not @is_solved and @history.redo(edit sheet) { save(sheet) }
+}
+
+fn step_to(sheet: Sheet) {
+  if sheet == @game.sheet { return }
+  @history.record(@game.sheet)
+  save(sheet)
+}
+
+fn save(sheet: Sheet) {
+  (slug, next) = (@id.slug(), Game(@puzzle, saved: sheet))
+  @saved.change(it => it.record(slug, next))
 }

@@ -1,0 +1,64 @@
+import test_tabs { open_tab, wait }
+import ./player { drawn, number }
+
+with test_tabs
+
+test "Undo and Redo go through the moves, and a new move ends Redo" {
+  tab = open_tab("/")
+  expect tab.is_disabled("Undo") and tab.is_disabled("Redo")
+  number(tab, [(1, 0, 1), (2, 0, 3)])
+  tab.click("Undo")
+  expect drawn(tab, 1, 0) == `1\` and drawn(tab, 2, 0) == "?/"
+  tab.click("Redo")
+  expect drawn(tab, 2, 0) == "3/"
+  tab.click("Undo")
+  number(tab, [(3, 0, 2)])
+  expect tab.is_disabled("Redo")
+}
+
+test "starting over clears the roost, and can be undone" {
+  tab = open_tab("/")
+  expect tab.is_disabled("Start over")
+  number(tab, [(1, 0, 1), (2, 0, 3)])
+  tab.click("Start over")
+  expect tab.is_visible("0 of 9 bats awake") and tab.is_disabled("Start over")
+  tab.click("Undo")
+  expect drawn(tab, 1, 0) == `1\` and drawn(tab, 2, 0) == "3/"
+}
+
+test "a game is still there after a reload" {
+  tab = open_tab("/")
+  number(tab, [(2, 1, 4)])
+  tab.reload()
+  expect drawn(tab, 2, 1) == "4-"
+}
+
+test "two tabs share a game, and neither can undo the other's moves" {
+  (one, two) = (open_tab("/"), open_tab("/"))
+  number(one, [(1, 0, 1)])
+  number(two, [(2, 0, 3)])
+  number(one, [(3, 0, 2)])
+  wait(1s)
+  for tab in [one, two] {
+    expect [1, 2, 3].map(q => drawn(tab, q, 0)).join(" ") == `1\ 3/ 2-`
+  }
+
+  expect two.is_disabled("Undo")
+  one.click("Undo")
+  expect one.is_disabled("Undo") and drawn(one, 2, 0) == "3/"
+}
+
+test "the game goes on when nothing can be saved" {
+  tab = open_tab("/")
+  tab.set_storage_full(true)
+  number(tab, [(1, 0, 1), (2, 0, 3)])
+  expect drawn(tab, 1, 0) == `1\` and drawn(tab, 2, 0) == "3/"
+}
+
+test "a damaged save gives a fresh game" {
+  tab = open_tab("/")
+  tab.store(:local, "progress", "\{\"sheets\": 7")
+  tab.reload()
+  number(tab, [(1, 0, 1)])
+  expect tab.is_visible("1 of 9 bats awake")
+}
