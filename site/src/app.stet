@@ -1,17 +1,29 @@
 // The page: a roost against the sky, with its controls beside it.
+import icons { Icon }
+import widgets/toasts
 import ./board { Board }
 import ./panel { Panel }
+import ./picker { Picker }
+import ./session
 import ./sky { Sky }
 
 view Page() {
+  var is_picking = false
+
+  <title>"{session.id.title()} · Room to Spread Their Wings"</title>
   <div class="page">
     <Sky/>
     <header>
       <h1>"Room to Spread Their Wings"</h1>
+      <button class="ghost" aria-label="Roosts" on.click={@is_picking = true}>
+        <Icon name={icons.hexagon}/><span>"Roosts"</span>
+      </button>
     </header>
     <main>
-      <div class="stage"><Board/></div>
+      <div class="stage"><Board key={session.id.slug()}/></div>
       <Panel/>
     </main>
+    if @is_picking { <Picker on.close={@is_picking = false}/> }
+    <toasts.ToastList/>
   </div>
 }

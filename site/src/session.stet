@@ -1,7 +1,7 @@
 // The game that's on the screen, and all that the player can do to it.
 import storage
 import extra/undo { History }
-import ./catalog { first_roost }
+import ./address
 import ./comb { Axis, Cell }
 import ./game { Game, Move, Sheet }
 import ./progress { Progress }
@@ -10,7 +10,7 @@ import ./roost { Wave }
 // If another tab has played, Undo here would wipe out its moves.
 live saved = storage.slot("progress", Progress {}, on.outside_change: @history.clear())
 
-pub var id = first_roost
+pub var id = address.wanted_roost
 live puzzle = @id.puzzle()
 
 pub var selected = @puzzle.clues.keys()[0]
@@ -20,6 +20,14 @@ pub live progress = @saved.value
 pub live game = Game(@puzzle, saved: @progress.sheets.get(@id.slug()) else Sheet {})
 pub live is_solved = @game.is_solved()
 pub live wave_count = @puzzle.answer.wave_count()
+
+task follow_address {
+  restart on address.wanted_roost
+
+  @id = address.wanted_roost
+  @selected = @puzzle.clues.keys()[0]
+  @history.clear()
+}
 
 pub fn select(cell: Cell) { @selected = cell }
 

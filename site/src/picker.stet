@@ -1,0 +1,53 @@
+// The dialog that lists every roost, and shows which are solved.
+import time { Date }
+import ./address { link_to }
+import ./catalog { Level, RoostId, lesson_roosts, roosts_of }
+import ./modal { Modal }
+import ./session
+
+fn today() -> Date { time.date(Clock.now() + 1m * Window.utc_offset_minutes()) }
+
+pub view Picker(on.close) {
+  var tonight = RoostId.nightly(today())
+
+  <Modal title="Choose a roost" on.close={on.close()}>
+    <div class="shelves">
+      <Shelf title="Lessons" blurb="One idea at a time" ids={lesson_roosts()} on.pick={on.close()}/>
+      <Shelf title="Tonight" blurb="A new one every day" ids={[@tonight]} on.pick={on.close()}/>
+      for level in Level.all {
+        <Shelf title={level.title} blurb={level.blurb} ids={roosts_of(level)} on.pick={on.close()}/>
+      }
+    </div>
+  </Modal>
+}
+
+view Shelf(title: Str, blurb: Str, ids: [RoostId], on.pick) {
+  live solved = ids.count(id => session.progress.status(id.slug()) == :solved)
+
+  <section class.long={ids.size > 4}>
+    <h3>{title} " " <small>"{@solved} of {ids.size} solved"</small></h3>
+    <p>{blurb}</p>
+    <div class="tiles">
+      for id in ids key id.slug() {
+        status = session.progress.status(id.slug())
+        <a
+          href={link_to(id)}
+          data-status={status.name}
+          aria-label={if status == :unplayed { id.title() } else { "{id.title()}, {status.name}" }}
+          aria-current={if id == session.id { "page" }}
+          on.click={on.pick()}
+        >
+          "{tile_number(id)}"
+        </a>
+      }
+    </div>
+  </section>
+}
+
+fn tile_number(id: RoostId) -> Int {
+  match id {
+    :lesson(lesson) => Int(lesson) + 1
+    :numbered(_, number) => number
+    :nightly(date) => date.day
+  }
+}

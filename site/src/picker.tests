@@ -1,0 +1,64 @@
+import test_tabs { css, open_blank_tab, open_tab, wait }
+import ./player { bat, drawn, first_lesson, number }
+
+with test_tabs
+
+test "a roost is chosen from the list, and Back returns to the game as it was left" {
+  tab = open_tab("/")
+  number(tab, [(2, 1, 4)])
+  tab.click("Roosts")
+  tab.click("Canopy 3")
+  expect tab.texts(css("h2")) == ["Canopy 3"] and tab.address() == "/?roost=canopy-3"
+  expect tab.is_disabled("Undo") and tab.count(css(".perch")) > 40
+  tab.back()
+  expect tab.texts(css("h2")) == ["Lesson 1: Count the waves"] and drawn(tab, 2, 1) == "4-"
+}
+
+test "the list shows what's solved and what's begun" {
+  tab = open_tab("/")
+  number(tab, first_lesson)
+  tab.visit("/?roost=lesson-2")
+  tab.click(bat(1, 0))
+  tab.click("Level")
+  tab.click("Roosts")
+  expect tab.texts(css("h3")) == [
+    "Lessons 1 of 4 solved",
+    "Tonight 0 of 1 solved",
+    "Nook 0 of 24 solved",
+    "Bough 0 of 24 solved",
+    "Canopy 0 of 24 solved",
+  ]
+  expect tab.is_visible("Lesson 1: Count the waves, solved")
+  expect tab.is_visible("Lesson 2: Find the wings, begun")
+  expect tab.count(css("a[data-status=unplayed]")) == 75
+}
+
+test "the page opens at the roost that was open last, and leaves other tabs at theirs" {
+  one = open_tab("/")
+  two = open_tab("/?roost=nook-7")
+  wait(1s)
+  expect one.texts(css("h2")) == ["Lesson 1: Count the waves"]
+  two.close()
+  expect open_tab("/").texts(css("h2")) == ["Nook 7"]
+}
+
+test "a link to no roost says so" {
+  tab = open_tab("/?roost=nook-99")
+  expect tab.has_text(css(".toast"), "That link doesn’t lead to a roost")
+  expect tab.address() == "/?roost=lesson-1"
+}
+
+test "tonight goes by the date where the player is" {
+  var nights = List<Text>()
+  for zone in ["Pacific/Pago_Pago", "Pacific/Kiritimati"] {
+    tab = open_blank_tab(browser: zone)
+    tab.set_time_zone(zone)
+    tab.visit("/")
+    tab.click("Roosts")
+    tab.click(css(`a[href*="night"]`))
+    nights.push(tab.address())
+  }
+
+  // The second is 25 hours ahead of the first.
+  expect nights[0].starts_with("/?roost=night-") and nights[0] < nights[1]
+}
