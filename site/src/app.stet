@@ -2,6 +2,7 @@
 import icons { Icon }
 import widgets/toasts
 import ./board { Board }
+import ./keys
 import ./panel { Panel }
 import ./picker { Picker }
 import ./session
@@ -11,7 +12,7 @@ view Page() {
   var is_picking = false
 
   <title>"{session.id.title()} · Room to Spread Their Wings"</title>
-  <div class="page">
+  <div class="page" on.keydown={keys.press(event)}>
     <Sky/>
     <header>
       <h1>"Room to Spread Their Wings"</h1>

@@ -1,4 +1,4 @@
-.board { display: block; width: 100%; height: 100%; overflow: visible; user-select: none; -webkit-user-select: none; }
+.board { display: block; width: 100%; height: 100%; overflow: visible; touch-action: pinch-zoom; user-select: none; -webkit-user-select: none; }
 .hollow { fill: var(--ink); fill-opacity: 0.92; transition: fill 0.3s; }
 .hollow[data-wave] { fill: color-mix(in oklab, var(--wave) 18%, var(--ink)); }
 

@@ -4,7 +4,11 @@ import ./branches { Branches }
 import ./comb { Axis, Cell }
 import ./labels { describe_bat }
 import ./layout { frame_around, gaps, hexagon, place }
+import ./marks { Mark }
 import ./session
+import ./steering { axis_of_drag }
+
+pub fn focus_bat(cell: Cell) { Window.focus("bat_{cell.q}_{cell.r}") }
 
 pub view Board() {
   live clues = session.game.puzzle.clues
@@ -43,10 +47,35 @@ view Selection(cell: Cell) {
   <path class="selection" d={hexagon} transform={place(cell)}/>
 }
 
+// A press on a bat, and the axis that it has been dragged along so far.
+data Drag { pointer: Int, x: F64, y: F64, axis: Axis? = none }
+
 view Perch(cell: Cell) {
-  live mark = session.game.mark(cell)
+  var drag: Drag? = none
+
   live clue = session.game.clue(cell)
+  live written = session.game.mark(cell)
+  live mark = Mark { ..@written, wings: @drag?.axis else @written.wings }
   live is_selected = cell == session.selected
+
+  fn begin_drag(event: PointerEvent) {
+    session.select(cell)
+    if event.button == 0 and @clue.wings is none and not session.is_solved {
+      @drag = Drag { pointer: event.id, x: event.client_x, y: event.client_y }
+    }
+  }
+
+  fn follow_drag(event: PointerEvent) {
+    if edit @drag is some(drag) and drag.pointer == event.id {
+      drag.axis = axis_of_drag(event.client_x - drag.x, event.client_y - drag.y)
+    }
+  }
+
+  fn end_drag() {
+    axis = @drag.take()?.axis else return
+    session.select(cell)
+    session.play(:set_wings(axis))
+  }
 
   <g
     class="perch"
@@ -58,6 +87,10 @@ view Perch(cell: Cell) {
     aria-pressed={@is_selected}
     tabindex={if @is_selected { 0 } else { -1 }}
     on.click={session.select(cell)}
+    on.pointerdown={begin_drag(event)}
+    on.pointermove={follow_drag(event)}
+    on.pointerup={end_drag()}
+    on.pointercancel={@drag = none}
   >
     <path class="target" d={hexagon}/>
     for axis in session.game.crossed_axes(cell) key axis { <CrossedOut axis={axis}/> }

@@ -50,6 +50,8 @@ view Tools() {
 
 view Message() {
   <div class="message" role="status">
-    <p class="tip">"Pick a bat, and then choose its wave and its wings."</p>
+    <p class="tip">
+      "Pick a bat, and choose its wave and wings. You can also drag across it to open them."
+    </p>
   </div>
 }

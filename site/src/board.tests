@@ -1,0 +1,64 @@
+import test_tabs { BrowserTab, css, open_tab }
+import ./player { bat, drawn }
+
+with test_tabs
+
+// In the second lesson the first bat is at (86.6, 0), and the one at (303.1, 75) has its wings
+// given.
+fn begin_drag(tab: BrowserTab, x: F64, y: F64, across: F64, down: F64) {
+  tab.point_at(css(".board"), x, y)
+  tab.pointer_down()
+  tab.point_at(css(".board"), x + across, y + down)
+}
+
+test "a drag opens a bat's wings along its line, as one move" {
+  tab = open_tab("/?roost=lesson-2")
+  begin_drag(tab, 86.6, 0.0, 60.0, 0.0)
+  expect drawn(tab, 1, 0) == "1-"
+  tab.point_at(css(".board"), 120.0, 60.0)
+  tab.pointer_up()
+  expect drawn(tab, 1, 0) == `1\` and drawn(tab, 2, 0) == "1?"
+  tab.click("Undo")
+  expect drawn(tab, 1, 0) == "1?" and tab.is_disabled("Undo")
+}
+
+test "a drag that comes back to where it began changes nothing" {
+  tab = open_tab("/?roost=lesson-2")
+  begin_drag(tab, 86.6, 0.0, 60.0, 0.0)
+  tab.point_at(css(".board"), 88.0, 0.0)
+  tab.pointer_up()
+  expect drawn(tab, 1, 0) == "1?" and tab.is_disabled("Undo")
+}
+
+test "a drag doesn't turn given wings" {
+  tab = open_tab("/?roost=lesson-2")
+  begin_drag(tab, 303.1, 75.0, -60.0, 0.0)
+  expect drawn(tab, 3, 1) == "?/"
+  tab.pointer_up()
+  expect drawn(tab, 3, 1) == "?/" and tab.is_disabled("Undo")
+}
+
+test "a drag stays with its own bat if the selection moves meanwhile" {
+  tab = open_tab("/?roost=lesson-2")
+  begin_drag(tab, 86.6, 0.0, 60.0, 0.0)
+  tab.press("right")
+  tab.pointer_up()
+  expect drawn(tab, 1, 0) == "1-" and drawn(tab, 2, 0) == "1?"
+}
+
+test "a finger drags too" {
+  tab = open_tab("/?roost=lesson-2")
+  tab.finger_down(css(".board"), 173.2, 0.0)
+  tab.finger_move(css(".board"), 200.0, -50.0)
+  tab.finger_up()
+  expect drawn(tab, 2, 0) == "1/"
+}
+
+test "an axis that's ruled out is crossed on the bat" {
+  tab = open_tab("/?roost=lesson-2")
+  tab.click(bat(2, 0))
+  tab.click("Rule out falling")
+  expect tab.attribute(css("#bat_2_0 .cross"), "data-wings") == "falling"
+  tab.click("Falling")
+  expect tab.count(css(".cross")) == 0 and drawn(tab, 2, 0) == `1\`
+}

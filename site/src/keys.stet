@@ -1,0 +1,55 @@
+// The keyboard.
+import widgets/shortcuts { Command, Keys }
+import ./board { focus_bat }
+import ./comb { Axis }
+import ./roost { Wave }
+import ./session
+import ./steering { Heading, step }
+
+pub type Action = go(Heading) | wave(Wave) | wings(Axis) | rule_out(Axis) | erase | undo | redo
+
+fn command(id: Action, label: Str, keys: Str) -> Command<Action> {
+  Command { id, label, keys: Keys(keys) }
+}
+
+// An axis goes by the first letter of its name.
+pub const listed_commands: List<Command<Action>> = Axis.all.map(
+  axis => command(:wings(axis), "Wings {axis.name}", axis.name[..1])
+)
+  + Axis.all.map(axis => command(:rule_out(axis), "Rule out {axis.name}", "shift+{axis.name[..1]}"))
+  + [
+    command(:erase, "Erase", "backspace"),
+    command(:undo, "Undo", "mod+z"),
+    command(:redo, "Redo", "mod+shift+z"),
+  ]
+
+// The help sums these up in a sentence, or leaves them out as second names for the ones above.
+const other_commands: List<Command<Action>> = Heading.all.map(
+  heading => command(:go(heading), "Move {heading.name}", heading.name)
+)
+  + List.filled_by(9, i => command(:wave(Wave(i + 1)), "Wave {i + 1}", "{i + 1}"))
+  + [command(:erase, "Erase", "delete"), command(:redo, "Redo", "mod+y")]
+
+var listener = shortcuts.Listener()
+
+pub fn press(key: KeyEvent) {
+  if session.is_solved { return }
+  action = @listener.press(key, listed_commands + other_commands) else return
+
+  // Holding down a key that writes would flick the mark on and off.
+  if key.repeat and action is :wave(_) | :wings(_) | :rule_out(_) { return }
+  match action {
+    :go(heading) => go(heading)
+    :wave(wave) => if wave <= session.wave_count { session.toggle_wave(wave) }
+    :wings(axis) => session.toggle_wings(axis)
+    :rule_out(axis) => session.play(:toggle_cross(axis))
+    :erase => session.play(:erase)
+    :undo => session.undo()
+    :redo => session.redo()
+  }
+}
+
+fn go(heading: Heading) {
+  session.select(step(session.game.puzzle.clues.keys(), session.selected, heading))
+  focus_bat(session.selected)
+}
