@@ -5,8 +5,8 @@
 :root {
   --radius: 12px;
   --font-heading: "Iowan Old Style", "Palatino Linotype", Palatino, Georgia, "Liberation Serif", serif;
-  --foreground: #f6effa;
-  --muted-foreground: #c0b3d4;
+  --foreground: light-dark(#21163a, #f6effa);
+  --muted-foreground: light-dark(#5a4c70, #c0b3d4);
   --ink: #1d1430;
   --line: rgb(255 255 255 / 0.14);
   --tile: rgb(255 255 255 / 0.06);

@@ -1,6 +1,7 @@
 .board { display: block; width: 100%; height: 100%; overflow: visible; touch-action: pinch-zoom; user-select: none; -webkit-user-select: none; }
 .hollow { fill: var(--ink); fill-opacity: 0.92; transition: fill 0.3s; }
 .hollow[data-wave] { fill: color-mix(in oklab, var(--wave) 18%, var(--ink)); }
+.hollow.clashing { fill: #7c1f35; }
 
 .perch { cursor: pointer; outline: none; -webkit-tap-highlight-color: transparent; }
 .target { fill: transparent; }
@@ -12,3 +13,6 @@
 .wingtip { fill: rgb(255 246 224 / 0.07); stroke-width: 2; stroke-dasharray: 5 5; opacity: 0.75; }
 
 .cross { fill: none; stroke: var(--own-wings); stroke-width: 2.4; stroke-linecap: round; rotate: var(--slant); }
+
+.alarm circle { fill: #e5304f; stroke: white; stroke-width: 1.5; }
+.alarm text { fill: white; font: 700 15px var(--font-sans); text-anchor: middle; }

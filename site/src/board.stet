@@ -26,6 +26,7 @@ pub view Board() {
     for cell in @bats key cell {
       <path
         class="hollow"
+        class.clashing={session.clashes.has(cell)}
         data-wave={session.game.mark(cell).wave}
         d={hexagon}
         transform={place(cell)}
@@ -84,9 +85,11 @@ view Perch(cell: Cell) {
     data-wave={@mark.wave}
     role="button"
     aria-label={describe_bat(session.game, cell)}
+    aria-description={session.clashes.get(cell)?.sentence()}
     aria-pressed={@is_selected}
     tabindex={if @is_selected { 0 } else { -1 }}
     on.click={session.select(cell)}
+    on.keydown.enter={session.select(cell)}
     on.pointerdown={begin_drag(event)}
     on.pointermove={follow_drag(event)}
     on.pointerup={end_drag()}
@@ -98,7 +101,12 @@ view Perch(cell: Cell) {
     if @mark.wave is some(wave) {
       <WaveBadge wave={wave} is_given={@clue.wave is not none}/>
     }
+    if session.clashes.has(cell) { <Alarm/> }
   </g>
+}
+
+view Alarm() {
+  <g class="alarm" transform="translate(22 -30)"><circle r="10"/><text dy="0.36em">"!"</text></g>
 }
 
 // A small cross at each end of an axis.

@@ -18,6 +18,7 @@ h2 { font-size: 1.4rem; line-height: 1.2; }
 progress { width: 100%; height: 5px; margin-top: 4px; }
 
 .advice { color: #ffeccb; font-size: 0.96rem; line-height: 1.45; }
+.clash { color: #ffb0b8; }
 .tip { color: var(--muted-foreground); }
 
 .tools { display: flex; gap: 4px; }

@@ -49,9 +49,20 @@ view Tools() {
 }
 
 view Message() {
+  live clash_count = session.clashes.size
+
   <div class="message" role="status">
-    <p class="tip">
-      "Pick a bat, and choose its wave and wings. You can also drag across it to open them."
-    </p>
+    if session.clashes.get(session.selected) is some(clash) {
+      <p class="clash">{clash.sentence()}</p>
+    } else if @clash_count > 0 {
+      <p class="clash">
+        "{@clash_count.with_noun("bat breaks", "bats break")} the rule. "
+        "Pick one that’s marked ! to see why."
+      </p>
+    } else {
+      <p class="tip">
+        "Pick a bat, and choose its wave and wings. You can also drag across it to open them."
+      </p>
+    }
   </div>
 }

@@ -2,6 +2,7 @@
 import storage
 import extra/undo { History }
 import ./address
+import ./clashes { all_clashes }
 import ./comb { Axis, Cell }
 import ./game { Game, Move, Sheet }
 import ./progress { Progress }
@@ -19,6 +20,7 @@ pub var history = History<Sheet>.new()
 pub live progress = @saved.value
 pub live game = Game(@puzzle, saved: @progress.sheets.get(@id.slug()) else Sheet {})
 pub live is_solved = @game.is_solved()
+pub live clashes = all_clashes(@game.sheet.marks)
 pub live wave_count = @puzzle.answer.wave_count()
 
 task follow_address {

@@ -1,0 +1,58 @@
+// Finds marks that break the rule. This goes only by what's written, so it gives nothing away.
+import ./comb { Cell }
+import ./marks { Marks, fits }
+import ./roost { Roost }
+
+pub type Clash = standoff(other: Cell) | blocked(blocker: Cell) | lingers(should_leave: Int)
+
+// What's wrong with this bat, given the two cells at its wingtips.
+pub fn clash_at(marks: Marks, cell: Cell) -> Clash? {
+  // There are no false alarms: marks that could be true of some roost never clash.
+  claim every roost: Roost {
+    if fits(roost, marks) { result is none }
+  }
+
+  // And once a bat and its blockers are filled in, a wrong number is never missed.
+  claim if marks.get(cell) is some(mark) and mark.wave is some(wave) and mark.wings is some(axis) {
+    if wave_at(marks, cell.left(axis)) is some(left)
+        and wave_at(marks, cell.right(axis)) is some(right) {
+      wave == 1 + max(left, right) or result is not none
+    }
+  }
+
+  mark = try marks.get(cell)
+  axis = try mark.wings
+  (left, right) = (cell.left(axis), cell.right(axis))
+  if marks.get(left)?.wings == axis { return :standoff(left) }
+  if marks.get(right)?.wings == axis { return :standoff(right) }
+
+  // A bat that has no number yet is there until the first wave at least.
+  wave = try mark.wave
+  if (wave_at(marks, left) else 1) >= wave { return :blocked(left) }
+  if (wave_at(marks, right) else 1) >= wave { return :blocked(right) }
+
+  should_leave = 1 + max(try wave_at(marks, left), try wave_at(marks, right))
+  if wave > should_leave { :lingers(should_leave) } else { none }
+}
+
+// This is 0 for an empty cell, and none for a bat with no number.
+fn wave_at(marks: Marks, cell: Cell) -> Int? {
+  claim if not marks.has(cell) { result == 0 }
+  claim if marks.get(cell) is some(mark) and mark.wave is some(wave) { result == Int(wave) }
+
+  mark = marks.get(cell) else return 0
+  Int(try mark.wave)
+}
+
+pub fn all_clashes(marks: Marks) -> Map<Cell, Clash> {
+  Map.of_pairs(marks.filter_map((cell, _) => (cell, try clash_at(marks, cell))))
+}
+
+pub fn Clash.sentence(self) -> Text {
+  match self {
+    :standoff(_) => "This bat and its neighbor are waiting for each other, so neither could leave."
+    :blocked(_) => "This bat can’t leave that soon. Another is still at its wingtip."
+    :lingers(1) => "Nothing blocks this bat’s wings, so it would leave in wave 1."
+    :lingers(wave) => "This bat has room after wave {wave - 1}, so it would leave in wave {wave}."
+  }
+}
