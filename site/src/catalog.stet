@@ -8,7 +8,7 @@ import ./sketch { read_sketch }
 pub table Level | title: Str | blurb: Str                         | recipe: Recipe {
   nook          | "Nook"     | "Small, and one step at a time"    | Recipe { radius: 2, last_wave: 5, depth: 1 }
   bough         | "Bough"    | "Larger, with some thinking ahead" | Recipe { radius: 3, last_wave: 7, depth: 2 }
-  canopy        | "Canopy"   | "About fifty bats in long chains"  | Recipe { radius: 4, last_wave: 9, depth: 4 }
+  canopy        | "Canopy"   | "About fifty bats in long chains"  | Recipe { radius: 4, last_wave: 9, depth: 3 }
 }
 
 pub const roosts_per_level = 24

@@ -24,7 +24,7 @@ fn count_answers(clues: Marks) -> Int {
 expect count_answers(Map.of([Cell { q: 0, r: 0 }], cell => (cell, Mark { wave: 1 }))) == 3
 
 test "trying every possibility finds just one answer to a small puzzle" (seed: u32) {
-  puzzle = set_puzzle(Recipe { radius: 1, last_wave: 5, depth: 4 }, seed)
+  puzzle = set_puzzle(Recipe { radius: 1, last_wave: 5, depth: 3 }, seed)
   expect count_answers(puzzle.clues) == 1
 }
 

@@ -1,0 +1,115 @@
+// Finds the easiest thing that the player could work out next.
+import ./comb { Cell }
+import ./game { Cross, Game, Move }
+import ./marks { Fact, Marks, fits }
+import ./notes { Inference, infer, notes_from }
+import ./roost { Roost }
+import ./solver { deepest, think_once }
+
+// A fact about one bat, and the inferences that lead to it from what's written.
+pub data Deduction { cell: Cell, fact: Fact, chain: List<Inference> }
+
+pub type Slip = wave | wings | cross
+
+pub type Hint = mistake(cell: Cell, slip: Slip) | next(Deduction)
+
+pub fn Hint.cell(self) -> Cell {
+  match self {
+    :mistake(cell, _) => cell
+    :next(deduction) => deduction.cell
+  }
+}
+
+// Reasoning from a wrong mark would lead further astray, so a mistake is pointed out first.
+pub fn hint_for(game: Game) -> Hint? {
+  // A hint never gives a wrong fact, and never calls a right mark wrong.
+  claim if result is some(:next(it)) { is_true(it.fact, game.puzzle.answer, it.cell) }
+  claim if result is some(:mistake(cell, slip)) { is_wrong(game, cell, slip) }
+
+  if find_mistake(game) is some((cell, slip)) { return :mistake(cell, slip) }
+  :next(try easiest_deduction(game.sheet.marks))
+}
+
+spec fn is_true(fact: Fact, roost: Roost, cell: Cell) -> Bool {
+  roost.bats.get(cell) is some(bat) and (fact == :wave(bat.wave) or fact == :wings(bat.wings))
+}
+
+spec fn is_wrong(game: Game, cell: Cell, slip: Slip) -> Bool {
+  answer = game.puzzle.answer
+  match slip {
+    :wave => game.mark(cell).wave is some(wave) and not is_true(:wave(wave), answer, cell)
+    :wings => game.mark(cell).wings is some(axis) and not is_true(:wings(axis), answer, cell)
+    :cross => any cross in game.sheet.crosses {
+      cross.cell == cell and is_true(:wings(cross.axis), answer, cell)
+    }
+  }
+}
+
+fn find_mistake(game: Game) -> (Cell, Slip)? {
+  claim if result is some((cell, slip)) { is_wrong(game, cell, slip) }
+  claim if result is none { fits(game.puzzle.answer, game.sheet.marks) }
+
+  for cell, bat in game.puzzle.answer.bats {
+    mark = game.mark(cell)
+    if mark.wave is some(wave) and wave != bat.wave { return (cell, :wave) }
+    if mark.wings is some(wings) and wings != bat.wings { return (cell, :wings) }
+    if game.sheet.crosses.has(Cross { cell, axis: bat.wings }) { return (cell, :cross) }
+  }
+
+  none
+}
+
+fn easiest_deduction(marks: Marks) -> Deduction? {
+  claim every roost: Roost {
+    if fits(roost, marks) and result is some(it) { is_true(it.fact, roost, it.cell) }
+  }
+
+  (cell, chain) = try shortest_chain(marks)
+  Deduction { cell, fact: try fact_after(marks, chain, cell), chain }
+}
+
+// Thinks until something new is known, and then picks the bat that takes the least explaining.
+fn shortest_chain(marks: Marks) -> (Cell, List<Inference>)? {
+  var notes = notes_from(marks), thoughts = List<Inference>()
+  for _ in 0..deepest {
+    thoughts.append(think_once(edit notes))
+    cells = marks.keys().filter(cell => notes[cell].mark() != marks[cell])
+    chains = cells.map(cell => (cell, essentials(marks, thoughts, cell)))
+    if not chains.is_empty() { return chains.min_by(((_, chain)) => chain.size) }
+  }
+
+  none
+}
+
+// Leaves out each inference that this bat's new fact doesn't depend on.
+fn essentials(marks: Marks, thoughts: [Inference], cell: Cell) -> List<Inference> {
+  var chain: List<Inference> = thoughts
+  for i in reverse 0..thoughts.size {
+    dropped = chain.remove(i)
+    if fact_after(marks, chain, cell) is none { chain.insert(i, dropped) }
+  }
+
+  chain
+}
+
+// What these inferences show about a bat that isn't written on it yet.
+fn fact_after(marks: Marks, chain: [Inference], cell: Cell) -> Fact? {
+  claim every roost: Roost {
+    if fits(roost, marks) and result is some(fact) { is_true(fact, roost, cell) }
+  }
+
+  var notes = notes_from(marks)
+  for inference in chain { infer(edit notes, inference) }
+  (written, known) = (try marks.get(cell), (try notes.get(cell)).mark())
+  if written.wave is none and known.wave is some(wave) { return :wave(wave) }
+  if written.wings is none and known.wings is some(axis) { return :wings(axis) }
+  none
+}
+
+// The move that writes a fact down.
+pub fn move_for(fact: Fact) -> Move {
+  match fact {
+    :wave(wave) => :set_wave(wave)
+    :wings(axis) => :set_wings(axis)
+  }
+}

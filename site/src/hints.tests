@@ -1,0 +1,61 @@
+import random
+import ./catalog { RoostId, course, lesson_roosts, roosts_of }
+import ./puzzle { Puzzle }
+import ./sketch { read_sketch }
+
+const free = Cell { q: 0, r: 0 }
+const waiting = Cell { q: 1, r: 0 }
+
+// The answer is `1/  2-`.
+fn pair() -> Game {
+  Game(Puzzle.of(read_sketch("?/  2?")) else panic("it should be a puzzle"))
+}
+
+test "the hint is the fact with the shortest reason" {
+  chain: List<Inference> = [Inference { cell: free, look: :blockers }]
+  expect hint_for(pair()) == :next(Deduction { cell: free, fact: :wave(1), chain })
+}
+
+test "a mistake is pointed out before anything else" {
+  cases: List<(Cell, Move, Slip)> = [
+    (free, :set_wave(2), :wave),
+    (waiting, :set_wings(:rising), :wings),
+    (waiting, :toggle_cross(:level), :cross),
+  ]
+  for (cell, move, slip) in cases {
+    var game = pair()
+    game.play(cell, move)
+    expect hint_for(game) == :mistake(cell, slip)
+  }
+}
+
+// Plays a roost by its hints, and returns the most inferences that any of them took.
+fn longest_hint(id: RoostId) -> Int {
+  var game = Game(id.puzzle()), longest = 0
+  while hint_for(game) is some(:next(deduction)) {
+    longest = max(longest, deduction.chain.size)
+    before = copy game.sheet
+    game.play(deduction.cell, move_for(deduction.fact))
+    expect game.sheet != before
+  }
+
+  expect game.is_solved()
+  longest
+}
+
+test "hints alone solve every roost of the course, and the larger ones take more thought" {
+  set_time_limit(300s)
+  shelves = [lesson_roosts(), roosts_of(:nook), roosts_of(:bough), roosts_of(:canopy)]
+  expect shelves.map(ids => ids.map(longest_hint).max() else 0) == [2, 2, 5, 9]
+}
+
+test "there's a hint whichever right facts the player has found" (seed: u32) {
+  var rng = random.new(seed)
+  var game = Game((rng.choice(course()) else panic("the course is empty")).puzzle())
+  for cell, bat in copy game.puzzle.answer.bats {
+    if rng.chance(0.3) { game.play(cell, :set_wave(bat.wave)) }
+    if rng.chance(0.3) { game.play(cell, :set_wings(bat.wings)) }
+  }
+
+  expect game.is_solved() or hint_for(game) is some(:next(_))
+}
