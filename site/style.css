@@ -11,6 +11,7 @@
   --line: rgb(255 255 255 / 0.14);
   --tile: rgb(255 255 255 / 0.06);
   --tile-hover: rgb(255 255 255 / 0.13);
+  --hint: #a5f0b5;
   --given-wings: #f0cf9c;
   --own-wings: #7fd0f0;
 }

@@ -16,3 +16,9 @@
 
 .alarm circle { fill: #e5304f; stroke: white; stroke-width: 1.5; }
 .alarm text { fill: white; font: 700 15px var(--font-sans); text-anchor: middle; }
+
+.hint-marks { pointer-events: none; }
+.hint-marks .cross { stroke: var(--hint); }
+.letter path { fill: none; stroke: var(--hint); stroke-width: 2.5; stroke-linejoin: round; }
+.letter rect { fill: var(--hint); }
+.letter text { fill: var(--ink); font: 700 19px var(--font-sans); text-anchor: middle; }

@@ -1,7 +1,9 @@
 // The roost as it's played.
 import ./bat { Bat, WaveBadge }
 import ./branches { Branches }
+import ./coach
 import ./comb { Axis, Cell }
+import ./explain { Explanation }
 import ./labels { describe_bat }
 import ./layout { frame_around, gaps, hexagon, place }
 import ./marks { Mark }
@@ -35,6 +37,7 @@ pub view Board() {
     <Branches cells={@cells}/>
     if not session.is_solved { <Selection cell={session.selected}/> }
     for cell in @bats key cell { <Perch cell={cell}/> }
+    if coach.words is some(words) { <HintMarks words={words}/> }
   </svg>
 }
 
@@ -46,6 +49,21 @@ view Selection(cell: Cell) {
     }
   }
   <path class="selection" d={hexagon} transform={place(cell)}/>
+}
+
+view HintMarks(words: Explanation) {
+  <g class="hint-marks" aria-hidden="true">
+    for cross in words.crosses key cross {
+      <g transform={place(cross.cell)}><CrossedOut axis={cross.axis}/></g>
+    }
+    for cell in words.lettered key cell {
+      <g class="letter" transform={place(cell)}>
+        <path d={hexagon}/>
+        <rect x="-12" y="-52" width="24" height="24" rx="6"/>
+        <text y="-40" dy="0.36em">{words.letter_of(cell) else ""}</text>
+      </g>
+    }
+  </g>
 }
 
 // A press on a bat, and the axis that it has been dragged along so far.
@@ -85,7 +103,7 @@ view Perch(cell: Cell) {
     data-wave={@mark.wave}
     role="button"
     aria-label={describe_bat(session.game, cell)}
-    aria-description={session.clashes.get(cell)?.sentence()}
+    aria-description={coach.words?.letter_of(cell) else session.clashes.get(cell)?.sentence()}
     aria-pressed={@is_selected}
     tabindex={if @is_selected { 0 } else { -1 }}
     on.click={session.select(cell)}

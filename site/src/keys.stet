@@ -1,12 +1,22 @@
 // The keyboard.
 import widgets/shortcuts { Command, Keys }
 import ./board { focus_bat }
+import ./coach
 import ./comb { Axis }
 import ./roost { Wave }
 import ./session
 import ./steering { Heading, step }
 
-pub type Action = go(Heading) | wave(Wave) | wings(Axis) | rule_out(Axis) | erase | undo | redo
+pub type Action =
+  | go(Heading)
+  | wave(Wave)
+  | wings(Axis)
+  | rule_out(Axis)
+  | erase
+  | undo
+  | redo
+  | hint
+  | close_hint
 
 fn command(id: Action, label: Str, keys: Str) -> Command<Action> {
   Command { id, label, keys: Keys(keys) }
@@ -19,6 +29,7 @@ pub const listed_commands: List<Command<Action>> = Axis.all.map(
   + Axis.all.map(axis => command(:rule_out(axis), "Rule out {axis.name}", "shift+{axis.name[..1]}"))
   + [
     command(:erase, "Erase", "backspace"),
+    command(:hint, "Hint, and again for more", "h"),
     command(:undo, "Undo", "mod+z"),
     command(:redo, "Redo", "mod+shift+z"),
   ]
@@ -28,7 +39,11 @@ const other_commands: List<Command<Action>> = Heading.all.map(
   heading => command(:go(heading), "Move {heading.name}", heading.name)
 )
   + List.filled_by(9, i => command(:wave(Wave(i + 1)), "Wave {i + 1}", "{i + 1}"))
-  + [command(:erase, "Erase", "delete"), command(:redo, "Redo", "mod+y")]
+  + [
+    command(:erase, "Erase", "delete"),
+    command(:redo, "Redo", "mod+y"),
+    command(:close_hint, "Close hint", "escape"),
+  ]
 
 var listener = shortcuts.Listener()
 
@@ -36,8 +51,8 @@ pub fn press(key: KeyEvent) {
   if session.is_solved { return }
   action = @listener.press(key, listed_commands + other_commands) else return
 
-  // Holding down a key that writes would flick the mark on and off.
-  if key.repeat and action is :wave(_) | :wings(_) | :rule_out(_) { return }
+  // Holding down any other key would flick a mark on and off, or run through all the hints.
+  if key.repeat and action is not (:go(_) | :undo | :redo) { return }
   match action {
     :go(heading) => go(heading)
     :wave(wave) => if wave <= session.wave_count { session.toggle_wave(wave) }
@@ -46,6 +61,8 @@ pub fn press(key: KeyEvent) {
     :erase => session.play(:erase)
     :undo => session.undo()
     :redo => session.redo()
+    :hint => coach.tell_more()
+    :close_hint => coach.close()
   }
 }
 

@@ -33,9 +33,9 @@ pub fn sketch(lesson: Lesson) -> Str {
       ..  ..  ??  ??
       `
     :deadlock => `
+      ..  ??  ?-  ??
+        2?  ?\  ?/  2?
       ..  ??  ..  ??
-        2?  5?  4?  ??
-      ..  ?\  ?/  ??
       `
   }
 }

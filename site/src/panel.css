@@ -37,6 +37,7 @@ progress { width: 100%; height: 5px; margin-top: 4px; }
   touch-action: manipulation;
 }
 
+.tools .ask { color: var(--hint); }
 .tools button:enabled:hover { background: var(--tile-hover); }
 
 .message { padding-top: 14px; border-top: 1px solid var(--line); font-size: 0.94rem; line-height: 1.45; }
@@ -47,5 +48,9 @@ progress { width: 100%; height: 5px; margin-top: 4px; }
   .standing { grid-template-columns: 1fr auto; align-items: baseline; }
   progress { grid-column: 1 / -1; margin: 0; }
   .advice { font-size: 0.86rem; line-height: 1.35; }
+
+  /* A hint takes the pad's place, so that it can be read with the roost in view. */
+  .coaching :is(.advice, .writing, .tools) { display: none; }
+  .coaching .message { border: 0; }
   .message { padding-top: 8px; font-size: 0.88rem; }
 }

@@ -1,17 +1,18 @@
 // The column beside the roost, which says how the game stands and has its controls.
 import icons { Icon }
+import ./coach { HintCard }
 import ./lessons { advice }
 import ./pad { Pad }
 import ./session
 
 pub view Panel() {
-  <aside class="panel" aria-label="Controls">
+  <aside class="panel" class.coaching={coach.is_open} aria-label="Controls">
     <Standing/>
     if session.is_solved {
       <p>"Solved."</p>
     } else {
       if session.id is :lesson(lesson) { <p class="advice">{advice(lesson)}</p> }
-      <Pad/>
+      <div class="writing"><Pad/></div>
       <Tools/>
       <Message/>
     }
@@ -45,6 +46,9 @@ view Tools() {
     <button disabled={session.game.is_untouched()} on.click={session.start_over()}>
       <Icon name={icons.rotate_ccw}/>"Start over"
     </button>
+    <button class="ask" disabled={coach.is_open} on.click={coach.tell_more()}>
+      <Icon name={icons.lightbulb}/>"Hint"
+    </button>
   </div>
 }
 
@@ -52,7 +56,9 @@ view Message() {
   live clash_count = session.clashes.size
 
   <div class="message" role="status">
-    if session.clashes.get(session.selected) is some(clash) {
+    if coach.is_open {
+      <HintCard/>
+    } else if session.clashes.get(session.selected) is some(clash) {
       <p class="clash">{clash.sentence()}</p>
     } else if @clash_count > 0 {
       <p class="clash">

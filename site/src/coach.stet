@@ -1,0 +1,71 @@
+// A hint, which is given a little at a time: first where to look, then why, and then the answer.
+import icons { Icon }
+import ./explain { Explanation, explain, nudge }
+import ./hints { Hint, hint_for, move_for }
+import ./session
+
+data Advice { hint: Hint, words: Explanation, is_explained: Bool = false }
+
+var advice: Advice? = none
+
+pub live words = @advice?.words
+pub live is_open = @advice is not none
+
+// A hint is about the roost as it stood.
+task close_after_a_move {
+  restart on session.id, session.game.sheet
+
+  close()
+}
+
+pub fn close() { @advice = none }
+
+// Each call gives away a little more.
+pub fn tell_more() {
+  given = @advice else return open()
+  if given.is_explained { return follow(given.hint) }
+  reasons = explain(given.hint, session.game.sheet.marks)
+  @advice = Advice { hint: given.hint, words: reasons, is_explained: true }
+}
+
+fn open() {
+  hint = hint_for(session.game) else return
+  session.select(hint.cell())
+  @advice = Advice { hint, words: nudge(hint) }
+}
+
+fn follow(hint: Hint) {
+  cell = hint.cell()
+  session.select(cell)
+  session.play(match hint {
+    :next(deduction) => move_for(deduction.fact)
+    :mistake(_, :wave) => :set_wave(none)
+    :mistake(_, :wings) => :set_wings(none)
+    :mistake(_, :cross) => :toggle_cross(session.game.puzzle.answer.bats[cell].wings)
+  })
+
+  close()
+}
+
+table offer(is_explained: Bool, is_mistake: Bool) -> Str {
+  false | false => "Show me why"
+  false | true  => "Show me what"
+  true  | false => "Fill it in"
+  true  | true  => "Take it off"
+}
+
+pub view HintCard() {
+  given = @advice else return
+
+  <div class="hint">
+    <ol class.single={given.words.sentences.size == 1}>
+      for i, sentence in given.words.sentences key i { <li>{sentence}</li> }
+    </ol>
+    <div class="row">
+      <button class="primary" on.click={tell_more()}>
+        {offer(given.is_explained, given.hint is :mistake(_, _))}
+      </button>
+      <button class="ghost" on.click={close()}><Icon name={icons.x}/>"Close hint"</button>
+    </div>
+  </div>
+}

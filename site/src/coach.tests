@@ -1,0 +1,68 @@
+import test_tabs { BrowserTab, css, open_tab }
+import ./player { bat, drawn, number }
+
+with test_tabs
+
+fn sentences(tab: BrowserTab) -> List<Text> { tab.texts(css(".hint li")) }
+
+fn letter_at(tab: BrowserTab, place: Str) -> List<Text> {
+  tab.texts(css(".letter[transform='translate({place})']"))
+}
+
+test "a hint says where to look, then why, and only then fills it in" {
+  tab = open_tab("/?roost=lesson-4")
+  tab.click("Hint")
+  expect sentences(tab) == ["You can work out which way bat A opens its wings."]
+  expect tab.texts(css(".letter")) == ["A"] and tab.count(css(".cross")) == 0
+  tab.click("Show me why")
+  expect sentences(tab) == [
+    "A’s wings can’t be level: it and B would wait for each other.",
+    "A’s wings can’t be falling: it and C would wait for each other.",
+    "So A’s wings are rising.",
+  ]
+  expect letter_at(tab, "86.6 0.0") == ["A"]
+  expect letter_at(tab, "173.2 0.0") == ["B"]
+  expect letter_at(tab, "129.9 75.0") == ["C"]
+  expect tab.count(css(".cross")) == 2 and tab.count(css(".cross[data-wings=rising]")) == 0
+  expect drawn(tab, 1, 0) == "??"
+
+  // The fact goes on the hint's bat, even if another has been picked since.
+  tab.click(bat(3, 0))
+  tab.click("Fill it in")
+  expect drawn(tab, 1, 0) == "?/" and drawn(tab, 3, 0) == "??"
+  expect tab.count(css(".hint, .letter")) == 0
+}
+
+test "a mistake that breaks no rule yet is found, and taken off" {
+  tab = open_tab("/")
+  number(tab, [(2, 1, 3)])
+  expect tab.count(css(".alarm")) == 0
+  tab.click("Hint")
+  expect letter_at(tab, "216.5 75.0") == ["A"]
+  tab.click("Show me what")
+  expect sentences(tab) == ["A doesn’t leave in that wave."]
+  tab.click("Take it off")
+  expect drawn(tab, 2, 1) == "?-"
+}
+
+test "wrong wings and a wrong cross are taken off too" {
+  tab = open_tab("/?roost=lesson-4")
+  tab.press(each("l", "shift+r"))
+  for _ in 0..3 { tab.press("h") }
+  expect tab.is_disabled("Start over")
+}
+
+test "a hint closes at a move, at Escape and in another roost" {
+  tab = open_tab("/")
+  tab.click("Hint")
+  tab.click("Wave 1")
+  expect sentences(tab).is_empty()
+  tab.click("Hint")
+  tab.press("escape")
+  expect sentences(tab).is_empty()
+  tab.click("Hint")
+  expect sentences(tab).size == 1
+  tab.click("Roosts")
+  tab.click("Nook 1")
+  expect sentences(tab).is_empty()
+}
