@@ -32,6 +32,6 @@
 
 /* A given number is a solid disc, and the player's own is a ring. */
 .wave-badge circle { fill: var(--ink); stroke: var(--wave); stroke-width: 1.5; }
-.wave-badge text { fill: var(--wave); font: 700 23px var(--font-sans); text-anchor: middle; }
-.wave-badge.given circle { fill: var(--wave); }
+.wave-badge text { fill: var(--wave); font: 700 25px var(--font-sans); text-anchor: middle; }
+.wave-badge.given circle { fill: var(--wave); stroke: var(--ink); }
 .wave-badge.given text { fill: var(--ink); }

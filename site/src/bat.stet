@@ -46,7 +46,7 @@ view Head() {
 // A wave's number, which stays upright however its bat hangs.
 pub view WaveBadge(wave: Int, is_given: Bool) {
   <g class="wave-badge" class.given={is_given}>
-    <circle r="15"/>
+    <circle r="16"/>
     <text dy="0.36em">"{wave}"</text>
   </g>
 }

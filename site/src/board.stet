@@ -124,7 +124,7 @@ view Perch(cell: Cell) {
 }
 
 view Alarm() {
-  <g class="alarm" transform="translate(22 -30)"><circle r="10"/><text dy="0.36em">"!"</text></g>
+  <g class="alarm" transform="translate(0 -38)"><circle r="10"/><text dy="0.36em">"!"</text></g>
 }
 
 // A small cross at each end of an axis.

@@ -31,7 +31,7 @@ a::before {
 }
 
 a:hover::before { scale: 1.08; }
-a[data-status="begun"]::before { background: linear-gradient(var(--tile-hover) 68%, #f5b556 0); }
+a[data-status="begun"]::before { background: linear-gradient(var(--tile-hover) 74%, #f5b556 0); }
 a[data-status="solved"]::before { background: #f5b556; }
 a[data-status="solved"] { color: var(--ink); }
 a[aria-current] { text-decoration: underline 2px; text-underline-offset: 3px; }

@@ -1,4 +1,5 @@
 // The dialog that lists every roost, and shows which are solved.
+import icons { Icon }
 import time { Date }
 import ./address { link_to }
 import ./catalog { Level, RoostId, lesson_roosts, roosts_of }
@@ -37,17 +38,13 @@ view Shelf(title: Str, blurb: Str, ids: [RoostId], on.pick) {
           aria-current={if id == session.id { "page" }}
           on.click={on.pick()}
         >
-          "{tile_number(id)}"
+          match id {
+            :lesson(lesson) => "{Int(lesson) + 1}"
+            :numbered(_, number) => "{number}"
+            :nightly(_) => <Icon name={icons.moon_star}/>
+          }
         </a>
       }
     </div>
   </section>
-}
-
-fn tile_number(id: RoostId) -> Int {
-  match id {
-    :lesson(lesson) => Int(lesson) + 1
-    :numbered(_, number) => number
-    :nightly(date) => date.day
-  }
 }
