@@ -2,6 +2,7 @@
 import icons { Icon }
 import widgets/toasts
 import ./board { Board }
+import ./dusk
 import ./keys
 import ./panel { Panel }
 import ./picker { Picker }
@@ -13,7 +14,7 @@ view Page() {
 
   <title>"{session.id.title()} · Room to Spread Their Wings"</title>
   <div class="page" on.keydown={keys.press(event)}>
-    <Sky/>
+    <Sky nightfall={F64(dusk.wave) / F64(session.wave_count)} bat_count={dusk.flown_count}/>
     <header>
       <h1>"Room to Spread Their Wings"</h1>
       <button class="ghost" aria-label="Roosts" on.click={@is_picking = true}>

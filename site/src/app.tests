@@ -47,7 +47,7 @@ test "the roost is solved by its last right number, and not by a wrong one" {
   tab = open_tab("/")
   number(tab, first_lesson[..8])
   number(tab, [(2, 2, 3)])
-  expect tab.is_visible("9 of 9 bats awake") and not tab.is_visible("Solved.")
+  expect tab.is_visible("9 of 9 bats awake") and not tab.is_visible("Watch again")
   tab.click("Wave 2")
-  expect tab.is_visible("Solved.")
+  expect tab.is_visible("Watch again")
 }

@@ -35,3 +35,14 @@
 .wave-badge text { fill: var(--wave); font: 700 25px var(--font-sans); text-anchor: middle; }
 .wave-badge.given circle { fill: var(--wave); stroke: var(--ink); }
 .wave-badge.given text { fill: var(--ink); }
+
+/* To take off, a bat stretches into the two cells that have been cleared for it, turns head up and flaps. */
+@media (prefers-reduced-motion: no-preference) {
+  .flying { animation: right-itself 0.6s ease-in-out 0.55s forwards; }
+  .flying .wing { animation: stretch 0.55s ease-out, flap 0.2s ease-in-out 0.55s 18 alternate; }
+  .flying .legs { opacity: 0; transition: opacity 0.2s 0.5s; }
+}
+
+@keyframes right-itself { to { rotate: 180deg; } }
+@keyframes stretch { to { scale: 2.1 1.5; } }
+@keyframes flap { from { scale: 2.1 1.5; } 50% { scale: 1.9 1.3; rotate: 22deg; } to { scale: 1.3 1.2; rotate: 48deg; } }

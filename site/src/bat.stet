@@ -2,10 +2,11 @@
 // swings round to the next corner to line its wings up with a slant.
 import ./marks { Mark }
 
-pub view Bat(mark: Mark, clue: Mark) {
+pub view Bat(mark: Mark, clue: Mark, is_flying: Bool = false) {
   <g
     class="bat"
     class.awake={mark.is_complete()}
+    class.flying={is_flying}
     class.spread={mark.wings is not none}
     class.given-wings={clue.wings is not none}
     data-wings={mark.wings?.name}

@@ -1,6 +1,7 @@
 .board { display: block; width: 100%; height: 100%; overflow: visible; touch-action: pinch-zoom; user-select: none; -webkit-user-select: none; }
-.hollow { fill: var(--ink); fill-opacity: 0.92; transition: fill 0.3s; }
+.hollow { fill: var(--ink); fill-opacity: 0.92; transition: fill 0.3s, fill-opacity 1s; }
 .hollow[data-wave] { fill: color-mix(in oklab, oklch(from var(--wave) 0.4 0.12 h) 45%, var(--ink)); }
+.hollow.vacated { fill: var(--wave); fill-opacity: 0.1; transition-delay: 0.6s; }
 .hollow.clashing { fill: #7c1f35; }
 
 .perch { cursor: pointer; outline: none; -webkit-tap-highlight-color: transparent; }

@@ -3,7 +3,9 @@ import ./bat { Bat, WaveBadge }
 import ./branches { Branches }
 import ./coach
 import ./comb { Axis, Cell }
+import ./dusk
 import ./explain { Explanation }
+import ./flight { Flight }
 import ./labels { describe_bat }
 import ./layout { frame_around, gaps, hexagon, place }
 import ./marks { Mark }
@@ -28,6 +30,7 @@ pub view Board() {
     for cell in @bats key cell {
       <path
         class="hollow"
+        class.vacated={session.game.mark(cell).wave is some(wave) and wave <= dusk.wave}
         class.clashing={session.clashes.has(cell)}
         data-wave={session.game.mark(cell).wave}
         d={hexagon}
@@ -35,9 +38,13 @@ pub view Board() {
       />
     }
     <Branches cells={@cells}/>
-    if not session.is_solved { <Selection cell={session.selected}/> }
-    for cell in @bats key cell { <Perch cell={cell}/> }
-    if coach.words is some(words) { <HintMarks words={words}/> }
+    if session.is_solved {
+      <Flight/>
+    } else {
+      <Selection cell={session.selected}/>
+      for cell in @bats key cell { <Perch cell={cell}/> }
+      if coach.words is some(words) { <HintMarks words={words}/> }
+    }
   </svg>
 }
 
@@ -79,7 +86,7 @@ view Perch(cell: Cell) {
 
   fn begin_drag(event: PointerEvent) {
     session.select(cell)
-    if event.button == 0 and @clue.wings is none and not session.is_solved {
+    if event.button == 0 and @clue.wings is none {
       @drag = Drag { pointer: event.id, x: event.client_x, y: event.client_y }
     }
   }

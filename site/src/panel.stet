@@ -1,6 +1,7 @@
 // The column beside the roost, which says how the game stands and has its controls.
 import icons { Icon }
 import ./coach { HintCard }
+import ./finale { Finale }
 import ./lessons { advice }
 import ./pad { Pad }
 import ./session
@@ -9,7 +10,7 @@ pub view Panel() {
   <aside class="panel" class.coaching={coach.is_open} aria-label="Controls">
     <Standing/>
     if session.is_solved {
-      <p>"Solved."</p>
+      <Finale/>
     } else {
       if session.id is :lesson(lesson) { <p class="advice">{advice(lesson)}</p> }
       <div class="writing"><Pad/></div>
