@@ -18,7 +18,8 @@ main {
 
 @media (max-width: 820px) {
   header { padding: 8px 8px 0 14px; gap: 0; }
-  h1 { font-size: 1.1rem; }
+  header button { padding-inline: 8px; }
+  h1 { font-size: 1.1rem; line-height: 1.1; }
   main { grid-template: 1fr auto / minmax(0, 1fr); align-items: center; gap: 0; padding: 0; }
   .stage { position: static; height: min(96vw, 50dvh); padding: 0 4px; }
 }

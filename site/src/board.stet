@@ -22,7 +22,7 @@ pub view Board() {
 
   <svg
     class="board"
-    viewBox="{@frame.left} {@frame.top} {@frame.width} {@frame.height}"
+    viewBox={@frame.view_box()}
     style.max-height="{@frame.height * 1.7}px"
     role="group"
     aria-label="The roost"

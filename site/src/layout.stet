@@ -10,6 +10,8 @@ pub data Point { x: F64, y: F64 }
 
 pub data Frame { left: F64, top: F64, width: F64, height: F64 }
 
+pub fn Frame.view_box(self) -> Text { "{@left} {@top} {@width} {@height}" }
+
 pub fn center(cell: Cell) -> Point {
   Point { x: to_side * F64(cell.column()), y: 1.5 * to_corner * F64(cell.r) }
 }
