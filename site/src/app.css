@@ -16,10 +16,17 @@ main {
 
 .stage { position: sticky; top: 0; display: flex; align-items: center; height: calc(100dvh - 92px); }
 
-@media (max-width: 820px) {
+@media (max-width: 820px), (max-height: 560px) {
   header { padding: 8px 8px 0 14px; gap: 0; }
   header button { padding-inline: 8px; }
   h1 { font-size: 1.1rem; line-height: 1.1; }
-  main { grid-template: 1fr auto / minmax(0, 1fr); align-items: center; gap: 0; padding: 0; }
-  .stage { position: static; height: min(96vw, 50dvh); padding: 0 4px; }
+  main { grid-template-columns: minmax(0, 1fr) 330px; gap: 12px; padding: 4px 12px 8px; }
+  .stage { height: calc(100dvh - 60px); }
+}
+
+/* The roost keeps its place and size here, however tall the panel below it becomes. */
+@media (max-width: 820px) and (orientation: portrait) {
+  main { grid-template: 1fr auto / minmax(0, 1fr); gap: 0; padding: 0; }
+  .stage { position: static; height: min(96vw, max(48dvh, 100dvh - 400px)); padding: 0 4px; }
+  .stage.lesson { height: min(96vw, max(34dvh, 100dvh - 460px)); }
 }

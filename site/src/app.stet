@@ -27,7 +27,9 @@ view Page() {
       </button>
     </header>
     <main>
-      <div class="stage"><Board key={session.id.slug()}/></div>
+      <div class="stage" class.lesson={session.id is :lesson(_)}>
+        <Board key={session.id.slug()}/>
+      </div>
       <Panel/>
     </main>
     if @is_picking { <Picker on.close={@is_picking = false}/> }

@@ -51,3 +51,13 @@ test "the roost is solved by its last right number, and not by a wrong one" {
   tab.click("Wave 2")
   expect tab.is_visible("Watch again")
 }
+
+test "the largest roost and its pad fit on a phone" {
+  tab = open_tab("/?roost=canopy-1")
+  tab.resize(375, 667)
+  expect not tab.overflows_horizontally(css("html"))
+  for target in [css(".board"), "Wave 9", "Hint"] {
+    box = tab.bounding_box(target)
+    expect box.x >= 0.0 and box.x + box.width <= 375.0 and box.y + box.height <= 667.0
+  }
+}

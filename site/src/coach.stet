@@ -62,7 +62,7 @@ pub view HintCard() {
       for i, sentence in given.words.sentences key i { <li>{sentence}</li> }
     </ol>
     <div class="row">
-      <button class="primary" on.click={tell_more()}>
+      <button class="primary" autofocus on.click={tell_more()}>
         {offer(given.is_explained, given.hint is :mistake(_, _))}
       </button>
       <button class="ghost" on.click={close()}><Icon name={icons.x}/>"Close hint"</button>

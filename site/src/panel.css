@@ -6,7 +6,7 @@
   padding: 20px;
   border: 1px solid var(--line);
   border-radius: 22px;
-  background: rgb(24 16 44 / 0.88);
+  background: rgb(24 16 44 / 0.94);
   box-shadow: 0 18px 50px rgb(15 8 30 / 0.4);
 }
 
@@ -15,7 +15,8 @@ h2 { font-size: 1.4rem; line-height: 1.2; }
 
 .standing { display: grid; gap: 4px; }
 .standing p { color: var(--muted-foreground); font-size: 0.85rem; }
-progress { width: 100%; height: 5px; margin-top: 4px; }
+progress { width: 100%; height: 5px; margin-top: 4px; background: var(--line); }
+progress::-webkit-progress-bar { background: none; }
 
 .advice { color: #ffeccb; font-size: 0.96rem; line-height: 1.45; }
 .clash { color: #ffb0b8; }
@@ -42,15 +43,35 @@ progress { width: 100%; height: 5px; margin-top: 4px; }
 
 .message { padding-top: 14px; border-top: 1px solid var(--line); font-size: 0.94rem; line-height: 1.45; }
 
-@media (max-width: 820px) {
-  .panel { gap: 8px; padding: 12px 14px 16px; border-width: 1px 0 0; border-radius: 20px 20px 0 0; }
+@media (max-height: 820px) { .coaching .advice { display: none; } }
+
+@media (max-width: 820px), (max-height: 560px) {
+  .panel { gap: 8px; padding: 12px 14px; }
   h2 { font-size: 1.1rem; }
   .standing { grid-template-columns: 1fr auto; align-items: baseline; }
   progress { grid-column: 1 / -1; margin: 0; }
   .advice { font-size: 0.86rem; line-height: 1.35; }
 
-  /* A hint takes the pad's place, so that it can be read with the roost in view. */
+  /* This keeps its height, or the pad would move under the thumb as its words changed. */
+  .message { min-height: 3.6em; padding-top: 8px; font-size: 0.88rem; }
+
+  /* A hint takes the pad's place and a clash covers the title, so that each is read with the roost in view. */
   .coaching :is(.advice, .writing, .tools) { display: none; }
   .coaching .message { border: 0; }
-  .message { padding-top: 8px; font-size: 0.88rem; }
+  .clash {
+    position: absolute;
+    inset: -6px 0 auto;
+    display: flex;
+    align-items: center;
+    min-height: 50px;
+    padding: 6px 16px;
+    border-radius: 21px 21px 0 0;
+    background: #6b1c31;
+    color: white;
+    line-height: 1.3;
+  }
+}
+
+@media (max-width: 820px) and (orientation: portrait) {
+  .panel { border-width: 1px 0 0; border-radius: 22px 22px 0 0; }
 }

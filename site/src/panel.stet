@@ -66,9 +66,11 @@ view Message() {
         "{@clash_count.with_noun("bat breaks", "bats break")} the rule. "
         "Pick one that’s marked ! to see why."
       </p>
+    } else if session.game.mark(session.selected).wings is not none {
+      <p class="tip">"The dashed cells have to be empty before this bat can leave."</p>
     } else {
       <p class="tip">
-        "Pick a bat, and choose its wave and wings. You can also drag across it to open them."
+        "Choose this bat’s wave and wings, or drag across any bat to open its wings that way."
       </p>
     }
   </div>

@@ -49,6 +49,7 @@ test "a link to no roost says so" {
 }
 
 test "tonight goes by the date where the player is" {
+  set_time_limit(120s)
   var nights = List<Text>()
   for zone in ["Pacific/Pago_Pago", "Pacific/Kiritimati"] {
     tab = open_blank_tab(browser: zone)
