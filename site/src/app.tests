@@ -1,4 +1,8 @@
-import test_tabs { css, open_tab }
+import test_tabs { css, open_tab, wait }
+import ./catalog { RoostId }
+import ./comb { Axis }
+import ./helpers { waves_by_watching }
+import ./labels { axis_title }
 import ./player { bat, drawn, first_lesson, number }
 
 with test_tabs
@@ -60,4 +64,55 @@ test "the largest roost and its pad fit on a phone" {
     box = tab.bounding_box(target)
     expect box.x >= 0.0 and box.x + box.width <= 375.0 and box.y + box.height <= 667.0
   }
+}
+
+test "a whole roost is played from the pad, and flies in the order that its drawn wings allow" {
+  set_time_limit(120s)
+  tab = open_tab("/?roost=nook-2")
+  puzzle = RoostId.numbered(:nook, 2).puzzle()
+  for cell, clue in puzzle.clues {
+    answer = puzzle.answer.bats[cell]
+    expect drawn(tab, cell.q, cell.r).starts_with("?") == (clue.wave is none)
+    expect drawn(tab, cell.q, cell.r).ends_with("?") == (clue.wings is none)
+    expect tab.count(css("#bat_{cell.q}_{cell.r} .given")) == if clue.wave is none { 0 } else { 1 }
+    tab.click(bat(cell.q, cell.r))
+    if clue.wave is none { tab.click("Wave {answer.wave}") }
+    if clue.wings is none { tab.click(axis_title(answer.wings)) }
+  }
+
+  expect tab.count(css(".given-wings")) == puzzle.clues.count((_, clue) => clue.wings is not none)
+  wings = Map.of(puzzle.clues.keys(), cell => {
+    name = tab.attribute(css("#bat_{cell.q}_{cell.r} .bat"), "data-wings") else ""
+    (cell, Axis.from_name(name) else panic("a bat's wings are folded"))
+  })
+
+  for wave in 0..=5 {
+    for cell, leaves in waves_by_watching(wings) {
+      expect (tab.count(css("#bat_{cell.q}_{cell.r}.flown")) == 1) == (leaves <= wave)
+    }
+
+    wait(1400ms)
+  }
+
+  expect tab.count(css(".flown")) == puzzle.clues.size
+}
+
+test "wings are turned the way that they're named" {
+  set_time_limit(120s)
+  tab = open_tab("/")
+
+  // These are a rising, a level and a falling bat. A bat's first wing is its right one.
+  tilts = ["2_0", "3_0", "1_0"].map(id => {
+    right = tab.bounding_box(css("#bat_{id} .bat > .wing"))
+    left = tab.bounding_box(css("#bat_{id} .bat > g > .wing"))
+    expect right.x > left.x
+    right.y - left.y
+  })
+
+  expect tilts[0] < -30.0 and tilts[1].abs() < 1.0 and tilts[2] > 30.0
+}
+
+test "random use never breaks the page" {
+  set_time_limit(120s)
+  open_tab(each("/", "/?roost=nook-3")).run_random_steps(150)
 }

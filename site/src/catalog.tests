@@ -1,3 +1,4 @@
+import ./comb { Cell }
 import ./helpers { waves_by_watching }
 
 fn roost(slug: Str) -> RoostId {
@@ -44,4 +45,20 @@ test "the next roost is the next one that isn't solved" {
   expect next_roost(roost("canopy-24"), Set.of([Text("lesson-1")])) == roost("lesson-2")
   expect next_roost(roost("night-2027-01-08"), Set()) == roost("nook-1")
   expect next_roost(roost("nook-1"), Set.of(course().map(id => id.slug()))) is none
+}
+
+// People have links to these and saved games of them, so a change to the setter mustn't alter them.
+test "a name goes on giving the same puzzle" {
+  drawn = read_sketch(`
+    ..  ??  ..  ??
+      ??  ??  ??  ??
+    ??  5?  ..  ?-  4?
+      5?  ??  4?  ?-
+    ..  ..  ??  ??
+    `)
+  clues = roost("nook-1").puzzle().clues
+  expect clues.size == drawn.size
+  for cell, clue in clues {
+    expect drawn.get(Cell { q: cell.q + 1, r: cell.r + 2 }) == clue
+  }
 }

@@ -1,7 +1,7 @@
 // A puzzle that's being played.
 import json { Json }
 import ./comb { Axis, Cell }
-import ./marks { Mark, Marks, fits, mark_of }
+import ./marks { Mark, Marks, are_complete, fits, mark_of }
 import ./puzzle { Puzzle }
 import ./roost { Roost, Wave }
 
@@ -33,11 +33,15 @@ fn under(clue: Mark, mark: Mark) -> Mark {
 
 // A saved sheet may have been changed by hand, so this keeps only what could have been played.
 pub fn Game.new(take puzzle: Puzzle, saved: Sheet = Sheet {}) -> Game {
+  claim every cell, clue in result.puzzle.clues {
+    result.mark(cell) == under(clue, saved.marks.get(cell) else Mark {})
+  }
+
   var marks = Marks()
   for cell, clue in puzzle.clues {
     invariant every done, _ in marks { puzzle.clues.has(done) }
     invariant every done, given in puzzle.clues {
-      _rest.has(done) or (marks.get(done) is some(mark) and mark == under(given, mark))
+      _rest.has(done) or marks.get(done) == under(given, saved.marks.get(done) else Mark {})
     }
 
     marks[cell] = under(clue, saved.marks.get(cell) else Mark {})
@@ -105,9 +109,9 @@ pub fn Game.finished_count(self) -> Int { @sheet.marks.count((_, mark) => mark.i
 pub fn Game.is_solved(self) -> Bool {
   // It's won just when every bat has both facts, and they describe a roost that keeps the rule. So
   // no right answer is turned down for being different from ours.
-  claim result == (marks.are_complete(@sheet.marks) and fits(@puzzle.answer, @sheet.marks))
+  claim result == (are_complete(@sheet.marks) and fits(@puzzle.answer, @sheet.marks))
   claim every roost: Roost {
-    if marks.are_complete(@sheet.marks) and fits(roost, @sheet.marks) { result }
+    if are_complete(@sheet.marks) and fits(roost, @sheet.marks) { result }
   }
 
   @puzzle.answer.bats.all((cell, bat) => @mark(cell) == mark_of(bat))

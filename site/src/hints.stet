@@ -26,6 +26,9 @@ pub fn hint_for(game: Game) -> Hint? {
   claim if result is some(:next(it)) { is_true(it.fact, game.puzzle.answer, it.cell) }
   claim if result is some(:mistake(cell, slip)) { is_wrong(game, cell, slip) }
 
+  // While any number or wings are wrong, the hint is about a mistake.
+  claim fits(game.puzzle.answer, game.sheet.marks) or result is some(:mistake(_, _))
+
   if find_mistake(game) is some((cell, slip)) { return :mistake(cell, slip) }
   :next(try easiest_deduction(game.sheet.marks))
 }
