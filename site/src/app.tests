@@ -23,6 +23,7 @@ test "a number is written, changed, taken off and erased" {
   tab.click("Wave 3")
   expect drawn(tab, 2, 1) == "3-" and tab.is_visible("1 of 9 bats awake")
   expect tab.attribute(bat(2, 1), "aria-label") == "Row 2, column 5: wave 3, wings level (given)"
+  expect tab.texts(css(".pad [aria-pressed=true]")) == ["3", "Level"]
   tab.click("Wave 4")
   expect drawn(tab, 2, 1) == "4-"
   tab.click("Wave 4")

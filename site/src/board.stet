@@ -3,6 +3,7 @@ import ./bat { Bat, WaveBadge }
 import ./branches { Branches }
 import ./coach
 import ./comb { Axis, Cell }
+import ./dragging
 import ./dusk
 import ./explain { Explanation }
 import ./flight { Flight }
@@ -10,7 +11,6 @@ import ./labels { describe_bat }
 import ./layout { frame_around, gaps, hexagon, place }
 import ./marks { Mark }
 import ./session
-import ./steering { axis_of_drag }
 
 pub fn focus_bat(cell: Cell) { Window.focus("bat_{cell.q}_{cell.r}") }
 
@@ -26,6 +26,7 @@ pub view Board() {
     style.max-height="{@frame.height * 1.7}px"
     role="group"
     aria-label="The roost"
+    on.pointerdown={dragging.cancel_if_pinching(event)}
   >
     for cell in @bats key cell {
       <path
@@ -73,35 +74,11 @@ view HintMarks(words: Explanation) {
   </g>
 }
 
-// A press on a bat, and the axis that it has been dragged along so far.
-data Drag { pointer: Int, x: F64, y: F64, axis: Axis? = none }
-
 view Perch(cell: Cell) {
-  var drag: Drag? = none
-
   live clue = session.game.clue(cell)
   live written = session.game.mark(cell)
-  live mark = Mark { ..@written, wings: @drag?.axis else @written.wings }
+  live mark = Mark { ..@written, wings: dragging.preview(cell) else @written.wings }
   live is_selected = cell == session.selected
-
-  fn begin_drag(event: PointerEvent) {
-    session.select(cell)
-    if event.button == 0 and @clue.wings is none {
-      @drag = Drag { pointer: event.id, x: event.client_x, y: event.client_y }
-    }
-  }
-
-  fn follow_drag(event: PointerEvent) {
-    if edit @drag is some(drag) and drag.pointer == event.id {
-      drag.axis = axis_of_drag(event.client_x - drag.x, event.client_y - drag.y)
-    }
-  }
-
-  fn end_drag() {
-    axis = @drag.take()?.axis else return
-    session.select(cell)
-    session.play(:set_wings(axis))
-  }
 
   <g
     class="perch"
@@ -115,10 +92,10 @@ view Perch(cell: Cell) {
     tabindex={if @is_selected { 0 } else { -1 }}
     on.click={session.select(cell)}
     on.keydown.enter={session.select(cell)}
-    on.pointerdown={begin_drag(event)}
-    on.pointermove={follow_drag(event)}
-    on.pointerup={end_drag()}
-    on.pointercancel={@drag = none}
+    on.pointerdown={dragging.begin(cell, event)}
+    on.pointermove={dragging.follow(event)}
+    on.pointerup={dragging.end()}
+    on.pointercancel={dragging.cancel()}
   >
     <path class="target" d={hexagon}/>
     for axis in session.game.crossed_axes(cell) key axis { <CrossedOut axis={axis}/> }

@@ -62,3 +62,16 @@ test "an axis that's ruled out is crossed on the bat" {
   tab.click("Falling")
   expect tab.count(css(".cross")) == 0 and drawn(tab, 2, 0) == `1\`
 }
+
+test "a drag that turns into a pinch is dropped" {
+  set_time_limit(120s)
+  tab = open_tab("/?roost=lesson-2")
+  tab.finger_down(css(".board"), 173.2, 0.0)
+  tab.finger_move(css(".board"), 200.0, 0.0)
+  expect drawn(tab, 2, 0) == "1-"
+  tab.finger_down(css(".board"), 130.0, 75.0, finger: 2)
+  tab.finger_move(css(".board"), 60.0, 170.0, finger: 2)
+  tab.finger_up(finger: 2)
+  tab.finger_up()
+  expect drawn(tab, 2, 0) == "1?" and tab.is_disabled("Undo")
+}

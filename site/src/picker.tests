@@ -10,7 +10,9 @@ test "a roost is chosen from the list, and Back returns to the game as it was le
   tab.click("Canopy 3")
   expect tab.texts(css("h2")) == ["Canopy 3"] and tab.address() == "/?roost=canopy-3"
   expect tab.is_disabled("Undo") and tab.count(css(".perch")) > 40
+  expect tab.count(css(".perch[aria-pressed=true]")) == 1
   tab.back()
+  expect tab.attribute(bat(1, 0), "aria-pressed") == "true"
   expect tab.texts(css("h2")) == ["Lesson 1: Count the waves"] and drawn(tab, 2, 1) == "4-"
 }
 

@@ -62,3 +62,10 @@ test "a damaged save gives a fresh game" {
   number(tab, [(1, 0, 1)])
   expect tab.is_visible("1 of 9 bats awake")
 }
+
+test "a move that changes nothing isn't a step to undo" {
+  tab = open_tab("/")
+  tab.press("l")
+  tab.press("backspace")
+  expect tab.is_disabled("Undo")
+}

@@ -1,0 +1,52 @@
+// A drag across a bat, which opens its wings along the drag's line when the pointer is let go.
+import ./comb { Axis, Cell }
+import ./session
+import ./steering { axis_of_drag }
+
+data Drag { cell: Cell, pointer: Int, x: F64, y: F64, axis: Axis? = none }
+
+var drag: Drag? = none
+
+// The bat that was pressed may no longer be there to hear the pointer being let go.
+task drop_with_the_bat {
+  restart on session.id, session.is_solved
+
+  cancel()
+}
+
+// The way that this bat's wings would open if the drag ended now.
+pub fn preview(cell: Cell) -> Axis? {
+  if @drag is some(drag) and drag.cell == cell { drag.axis } else { none }
+}
+
+pub fn begin(cell: Cell, event: PointerEvent) {
+  if is_second_finger(event) { return }
+  session.select(cell)
+  if event.button == 0 and session.game.clue(cell).wings is none {
+    @drag = Drag { cell, pointer: event.id, x: event.client_x, y: event.client_y }
+  }
+}
+
+// Two fingers mean a pinch, but the browser doesn't cancel a drag that's already under way.
+pub fn cancel_if_pinching(event: PointerEvent) {
+  if is_second_finger(event) { cancel() }
+}
+
+fn is_second_finger(event: PointerEvent) -> Bool {
+  @drag is some(drag) and drag.pointer != event.id
+}
+
+pub fn follow(event: PointerEvent) {
+  if edit @drag is some(drag) and drag.pointer == event.id {
+    drag.axis = axis_of_drag(event.client_x - drag.x, event.client_y - drag.y)
+  }
+}
+
+pub fn end() {
+  ended = @drag.take() else return
+  axis = ended.axis else return
+  session.select(ended.cell)
+  session.play(:set_wings(axis))
+}
+
+pub fn cancel() { @drag = none }
