@@ -26,7 +26,10 @@ pub view Bat(mark: Mark, clue: Mark, is_flying: Bool = false) {
 
 view Wing() {
   <g class="wing">
-    <path class="skin" d="M8 11Q17 9 24 15Q36 12 44 -1Q37 0 34 -8Q27 -4 22 -12Q15 -9 8 -17Z"/>
+    <path
+      class="skin"
+      d="M0 11H8Q17 9 24 15Q36 12 44 -1Q37 0 34 -8Q27 -4 22 -12Q15 -9 8 -15L0 -17Z"
+    />
     <path class="fingers" d="M24 15Q31 5 34 -8M24 15Q24 2 22 -12"/>
   </g>
 }
