@@ -1,5 +1,9 @@
+import codec
+import sha256
+import test_tabs { css, open_tab }
 import ./comb { Cell }
 import ./helpers { waves_by_watching }
+import ./player { drawn }
 
 fn roost(slug: Str) -> RoostId {
   find_roost(slug) else panic("there's no roost called {slug}")
@@ -60,5 +64,71 @@ test "a name goes on giving the same puzzle" {
   expect clues.size == drawn.size
   for cell, clue in clues {
     expect drawn.get(Cell { q: cell.q + 1, r: cell.r + 2 }) == clue
+  }
+}
+
+// A short digest of where a roost's bats hang and what each one shows, which settles its answer.
+fn fingerprint(slug: Str) -> Text {
+  bats = roost(slug).puzzle().clues.map((cell, clue) => {
+    "{cell.q},{cell.r},{clue.wave else 0},{clue.wings?.name else ""}"
+  })
+
+  codec.hex(sha256.sha256(bats.sorted().join(" "))[..3])
+}
+
+fn expect_pinned(shelf: Str, pins: Str) {
+  for i, pin in pins.words().list() {
+    slug = "{shelf}-{i + 1}"
+    expect "{slug} is {fingerprint(slug)}" == "{slug} is {pin}"
+  }
+}
+
+test "every roost of the course keeps its puzzle" {
+  set_time_limit(180s)
+  expect_pinned("lesson", "2adb5a c45f02 4b24a9 07dd8b")
+  expect_pinned(
+    "nook",
+    """
+      e82a32 71fb73 40e778 8d9e67 56c694 9818c8 7c1149 42d2b7 afa117 1e5e15 a21606 5308c8
+      4a5d2b e7908e 9064eb e789bc 7facde 6d28ba bffa78 d859d4 e37dff e16f17 15eabf 9703bc
+      """,
+  )
+  expect_pinned(
+    "bough",
+    """
+      6bad05 e4c114 3d6b8b 594ce3 5e39f9 e29a4f 3b39f8 e334f8 6343c2 758631 73f0a1 6badae
+      db8622 9e7152 c14d20 91f402 fbfcd1 656a8d 0de683 57b2ab 18c6a3 8a3e9a 62c02c 24bd1f
+      """,
+  )
+  expect_pinned(
+    "canopy",
+    """
+      ab75d7 c3978c 12c3d3 20943e 660b50 be5077 eda9ef 820e21 a431eb fe27ad a8f750 e12d08
+      6995b9 fecb35 500933 2679fa 85c21c 812223 1533de a0b54c ce29e7 2784b2 1c2724 c0158b
+      """,
+  )
+}
+
+// Some of these differ only in the day, the month or the year, so each has to reach the seed.
+test fingerprint {
+  "night-0000-01-01" => "7ca10c"
+  "night-1969-12-31" => "d6a82b"
+  "night-2027-01-08" => "035ed3"
+  "night-2027-01-09" => "bc5dcf"
+  "night-2027-02-08" => "9b9f56"
+  "night-2028-01-08" => "c6b0e6"
+  "night-2028-02-29" => "c03f81"
+  "night-9999-12-31" => "a58594"
+}
+
+// The pins are checked on native code, and the page runs the setter as JavaScript.
+test "a link opens the puzzle that's pinned" with test_tabs {
+  set_time_limit(120s)
+  slug = each("bough-7", "canopy-24", "night-0000-01-01", "night-2027-01-08")
+  tab = open_tab("/?roost={slug}")
+  clues = roost(slug).puzzle().clues
+  expect tab.count(css(".perch")) == clues.size
+  for cell, clue in clues {
+    expect read_sketch(drawn(tab, cell.q, cell.r)).values() == [clue]
   }
 }
