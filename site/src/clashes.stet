@@ -1,5 +1,5 @@
 // Finds marks that break the rule. This goes only by what's written, so it gives nothing away.
-import ./comb { Cell }
+import ./comb { Cell, Side }
 import ./marks { Marks, fits }
 import ./roost { Roost }
 
@@ -20,6 +20,18 @@ pub fn clash_at(marks: Marks, cell: Cell) -> Clash? {
     }
   }
 
+  // Nor, on either side, is a neighbor that's aimed back at it, or that leaves no sooner.
+  claim every side: Side {
+    if marks.get(cell) is some(mark) and mark.wings is some(axis) {
+      other = cell.beside(axis, side)
+      (if is_so(:standoff(other), marks, cell) { result is some(:standoff(_)) })
+        and (if is_so(:blocked(other), marks, cell) { result is not none })
+    }
+  }
+
+  // The reason that it gives is true.
+  claim if result is some(clash) { is_so(clash, marks, cell) }
+
   mark = try marks.get(cell)
   axis = try mark.wings
   (left, right) = (cell.left(axis), cell.right(axis))
@@ -35,16 +47,42 @@ pub fn clash_at(marks: Marks, cell: Cell) -> Clash? {
   if wave > should_leave { :lingers(should_leave) } else { none }
 }
 
+// What each kind of clash says about the marks.
+spec fn is_so(clash: Clash, marks: Marks, cell: Cell) -> Bool {
+  mark = marks.get(cell) else return false
+  axis = mark.wings else return false
+  (left, right) = (cell.left(axis), cell.right(axis))
+  match clash {
+    :standoff(other) => (other == left or other == right) and marks.get(other)?.wings == axis
+    :blocked(other) => {
+      (other == left or other == right)
+        and marks.get(other) is some(blocker)
+        and mark.wave is some(wave)
+        and (blocker.wave else 1) >= wave
+    }
+    :lingers(should_leave) => {
+      wave_at(marks, left) is some(one)
+        and wave_at(marks, right) is some(another)
+        and should_leave == 1 + max(one, another)
+        and mark.wave is some(wave)
+        and wave > should_leave
+    }
+  }
+}
+
 // This is 0 for an empty cell, and none for a bat with no number.
 fn wave_at(marks: Marks, cell: Cell) -> Int? {
   claim if not marks.has(cell) { result == 0 }
   claim if marks.get(cell) is some(mark) and mark.wave is some(wave) { result == Int(wave) }
+  claim if marks.get(cell) is some(mark) and mark.wave is none { result is none }
 
   mark = marks.get(cell) else return 0
   Int(try mark.wave)
 }
 
 pub fn all_clashes(marks: Marks) -> Map<Cell, Clash> {
+  claim every cell: Cell { result.get(cell) == clash_at(marks, cell) }
+
   Map.of_pairs(marks.filter_map((cell, _) => (cell, try clash_at(marks, cell))))
 }
 
