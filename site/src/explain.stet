@@ -2,9 +2,11 @@
 import ./comb { Axis, Cell }
 import ./game { Cross }
 import ./hints { Deduction, Hint, Slip }
-import ./marks { Marks }
-import ./notes { Inference, Note, Notes, conclusion, earliest, latest, notes_from, objection }
-import ./roost { wave_limit }
+import ./marks { Marks, fits }
+import ./notes {
+  Inference, Note, Notes, allows, allows_bat, conclusion, earliest, latest, notes_from, objection,
+}
+import ./roost { Roost, wave_limit }
 
 // `crosses` are the axes that the sentences rule out, for the board to show.
 pub data Explanation { sentences: List<Text> = [], lettered: List<Cell>, crosses: List<Cross> = [] }
@@ -38,6 +40,15 @@ table describe_slip(slip: Slip) -> Str {
 }
 
 fn explain_deduction(deduction: Deduction, marks: Marks) -> Explanation {
+  // Each step is told from notes that are true of the answer. Its wording is only tested.
+  claim before Explanation.tell(_, inference, known, learned) {
+    every roost: Roost {
+      if fits(roost, marks) {
+        allows(known, roost) and allows_bat(learned, roost, inference.cell)
+      }
+    }
+  }
+
   var story = Explanation { lettered: [deduction.cell] }, notes = notes_from(marks)
   for inference in deduction.chain {
     note = conclusion(notes, inference) else continue

@@ -1,8 +1,11 @@
-import ./catalog { course }
+import random
+import time { Date }
+import ./catalog { RoostId, course }
 import ./game { Game }
 import ./hints { hint_for, move_for }
+import ./listener { Listener }
 import ./marks { Fact }
-import ./notes { Look }
+import ./notes { Look, Time }
 import ./sketch { read_sketch }
 
 // The words for one look at the second bat of the sketch.
@@ -29,21 +32,67 @@ test "a bat with a neighbor on every axis can't leave first" {
     == "Every way that A could open is still blocked in wave 1, so it leaves in wave 2 or later."
 }
 
+fn span_of_waves(from: Time, to: Time) -> Text {
+  when(Note { earliest: from, latest: to, axes: [] })
+}
+
+test span_of_waves {
+  3, 3          => "in wave 3"
+  3, wave_limit => "in wave 3 or later"
+  1, 5          => "by wave 5"
+  2, 5          => "in one of waves 2 to 5"
+}
+
 table ending(fact: Fact) -> Text {
   :wave(wave)  => "leaves in wave {wave}."
   :wings(axis) => "So A’s wings are {axis.name}."
 }
 
-test "every hint of the course is told in full, and ends with its fact" {
-  set_time_limit(300s)
-  for id in course() {
-    var game = Game(id.puzzle())
-    while hint_for(game) is some(:next(deduction)) {
-      told = explain(:next(deduction), game.sheet.marks)
-      expect told.sentences.size >= deduction.chain.size
-      expect told.sentences.join(" ").ends_with(ending(deduction.fact))
-      expect told.lettered.all(cell => game.sheet.marks.has(cell))
-      game.play(deduction.cell, move_for(deduction.fact))
+// Follows the hints to the end of the game.
+fn expect_true_hints(take game: Game) {
+  while hint_for(game) is some(:next(deduction)) {
+    told = explain(:next(deduction), game.sheet.marks)
+    expect told.sentences.size >= deduction.chain.size
+    expect told.sentences.join(" ").ends_with(ending(deduction.fact))
+    expect told.lettered.all(cell => game.sheet.marks.has(cell))
+    expect told.letter_of(deduction.cell) == "A"
+
+    var listener = Listener { bats: game.puzzle.answer.bats, lettered: told.lettered }
+    for sentence in told.sentences {
+      is_true = listener.believes(sentence)
+      expect (sentence, is_true) == (sentence, true)
     }
+
+    expect told.crosses == listener.ruled_out
+    game.play(deduction.cell, move_for(deduction.fact))
   }
+
+  expect game.is_solved()
+}
+
+test "every hint of the course is told in full, is true at each step, and ends with its fact" {
+  set_time_limit(300s)
+  for id in course() { expect_true_hints(Game(id.puzzle())) }
+}
+
+test "so is every hint on any night, whichever right facts came first" (date: Date, seed: u32) {
+  set_time_limit(120s)
+  var rng = random.new(seed), game = Game(RoostId.nightly(date).puzzle())
+  for cell, bat in copy game.puzzle.answer.bats {
+    if rng.chance(0.1) { game.play(cell, :set_wave(bat.wave)) }
+    if rng.chance(0.1) { game.play(cell, :set_wings(bat.wings)) }
+  }
+
+  expect_true_hints(game)
+}
+
+test "a hint's first words say which fact to look for, and a mistake is named for what it is" {
+  cell = Cell { q: 0, r: 0 }
+  expect nudge(:next(Deduction { cell, fact: :wave(3), chain: [] })).sentences
+    == ["You can work out when bat A leaves."]
+  expect nudge(:mistake(cell, :wave)).sentences
+    == ["Something that you’ve marked on bat A isn’t right."]
+  expect explain(:mistake(cell, :wings), Marks()).sentences == ["A’s wings don’t open that way."]
+  expect explain(:mistake(cell, :cross), Marks()).sentences
+    == ["You’ve ruled out the way that A’s wings really open."]
 }

@@ -8,7 +8,7 @@ table wing_tips(axis: Axis) -> [(Int, Int); 2] {
   :falling => [(-1, -1), (1, 1)]
 }
 
-fn blocks(blocker: Cell, cell: Cell, wings: Axis) -> Bool {
+pub fn blocks(blocker: Cell, cell: Cell, wings: Axis) -> Bool {
   down = Int(blocker.r) - cell.r
   across = 2 * (Int(blocker.q) - cell.q) + down
   wing_tips(wings).has((across, down))
