@@ -1,6 +1,6 @@
 // A roost with enough clues to work it out.
 import ./marks { Marks, are_complete, fits }
-import ./roost { Roost }
+import ./roost { Roost, leave_alike }
 import ./solver { solve }
 
 pub type Puzzle { pub readonly answer: Roost, pub readonly clues: Marks }
@@ -12,6 +12,14 @@ pub type Puzzle { pub readonly answer: Roost, pub readonly clues: Marks }
   // Wings that the order of departure can't reveal are given.
   claim every cell, clue in @clues {
     if @answer.hides_wings(cell) { clue.wings is not none }
+  }
+  // In the brief's terms: if bats can be turned and all still leave as before, their wings are given.
+  claim every other: Roost {
+    every cell, clue in @clues {
+      if leave_alike(@answer, other) and clue.wings is none {
+        other.bats.get(cell)?.wings == @answer.bats.get(cell)?.wings
+      }
+    }
   }
 
 // Returns none unless these clues lead, with no guessing, to a roost that keeps the rules.

@@ -56,9 +56,21 @@ pub fn Roost.hang(edit self, cell: Cell, wings: Axis) -> Bool {
   true
 }
 
+// Whether someone who only saw when each bat left couldn't tell these roosts apart.
+pub spec fn leave_alike(one: Roost, other: Roost) -> Bool {
+  every cell: Cell { one.bats.get(cell)?.wave == other.bats.get(cell)?.wave }
+}
+
 // Whether this bat would leave in the same wave with its wings another way. If so, the order of
 // departure can't reveal them.
 pub fn Roost.hides_wings(self, cell: Cell) -> Bool {
+  // Wings that it doesn't call hidden are the same in every roost that leaves in this order.
+  claim every other: Roost {
+    if leave_alike(self, other) and not result {
+      other.bats.get(cell)?.wings == @bats.get(cell)?.wings
+    }
+  }
+
   bat = @bats.get(cell) else return false
   Axis.all.any(axis => axis != bat.wings and @wave_along(cell, axis) == bat.wave)
 }

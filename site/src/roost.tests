@@ -1,3 +1,8 @@
+import random
+import ./comb { cells_within }
+import ./grow { grow_roost }
+import ./helpers { waves_by_watching }
+
 fn at(q: i8, r: i8) -> Cell { Cell { q, r } }
 
 test "a bat leaves one wave after the later of its two blockers" {
@@ -31,6 +36,23 @@ test "wings are hidden when another axis gives the same wave" {
   // The first bat would be just as free the falling way. The second waits only if it's level.
   expect roost.hides_wings(at(0, 0))
   expect not roost.hides_wings(at(1, 0))
+}
+
+test "wings are hidden just when turning the bat leaves the whole evening as it was" (seed: u32) {
+  set_time_limit(120s)
+  var rng = random.new(seed)
+  roost = grow_roost(cells_within(2), 6, edit rng)
+  wings = Map.of(roost.bats.keys(), cell => (cell, roost.bats[cell].wings))
+  evening = waves_by_watching(wings)
+  for cell, bat in roost.bats {
+    can_turn_unseen = Axis.all.any(axis => {
+      var turned = copy wings
+      turned[cell] = axis
+      axis != bat.wings and waves_by_watching(turned) == evening
+    })
+
+    expect roost.hides_wings(cell) == can_turn_unseen
+  }
 }
 
 expect Roost().wave_count() == 0
