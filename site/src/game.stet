@@ -56,8 +56,12 @@ pub fn Game.mark(self, cell: Cell) -> Mark { @sheet.marks.get(cell) else Mark {}
 
 pub fn Game.clue(self, cell: Cell) -> Mark { @puzzle.clues.get(cell) else Mark {} }
 
+fn Game.is_crossed(self, cell: Cell, axis: Axis) -> Bool {
+  @sheet.crosses.has(Cross { cell, axis })
+}
+
 pub fn Game.crossed_axes(self, cell: Cell) -> List<Axis> {
-  Axis.all.filter(axis => @sheet.crosses.has(Cross { cell, axis }))
+  Axis.all.filter(axis => @is_crossed(cell, axis))
 }
 
 pub fn Game.play(edit self, cell: Cell, move: Move) {
@@ -67,10 +71,32 @@ pub fn Game.play(edit self, cell: Cell, move: Move) {
     match move {
       :set_wave(wave) => clue.wave is not none or @mark(cell).wave == wave
       :set_wings(wings) => clue.wings is not none or @mark(cell).wings == wings
-      :toggle_cross(_) => true
-      :erase => @mark(cell) == clue
+      :toggle_cross(axis) => {
+        clue.wings is not none or @is_crossed(cell, axis) != old @is_crossed(cell, axis)
+      }
+      :erase => @mark(cell) == clue and every axis: Axis { not @is_crossed(cell, axis) }
     }
   }
+
+  // It leaves the bat's other fact alone, except that ruling out its wings takes them off.
+  spec was = old @mark(cell)
+  claim match move {
+    :set_wave(_) => @mark(cell).wings == was.wings
+    :set_wings(_) => @mark(cell).wave == was.wave
+    :toggle_cross(axis) => {
+      @mark(cell) == was or (was.wings == axis and @mark(cell) == Mark { wave: was.wave })
+    }
+    :erase => true
+  }
+
+  // It touches only the crosses that it's about, and never the puzzle.
+  claim every cross: Cross {
+    is_about_it = cross.cell == cell
+      and (move == :toggle_cross(cross.axis) or move == :set_wings(cross.axis) or move == :erase)
+    is_about_it or @sheet.crosses.has(cross) == old @sheet.crosses.has(cross)
+  }
+
+  claim identical(@puzzle, old @puzzle)
 
   clue = @puzzle.clues.get(cell) else return
   var mark = @mark(cell)
