@@ -22,6 +22,13 @@ pub type Game { pub readonly puzzle: Puzzle, pub readonly sheet: Sheet }
     @sheet.marks.get(cell) is some(mark) and mark == under(clue, mark)
   }
   claim every cell, _ in @sheet.marks { @puzzle.clues.has(cell) }
+  // Wings are never both chosen and crossed out, and a bat whose wings are given has no crosses.
+  claim every cross in @sheet.crosses { is_playable(cross, @puzzle.clues, @sheet.marks) }
+
+spec fn is_playable(cross: Cross, clues: Marks, marks: Marks) -> Bool {
+  clue = clues.get(cross.cell) else return false
+  clue.wings is none and marks.get(cross.cell)?.wings != cross.axis
+}
 
 // The player's mark, with the clue written over it.
 fn under(clue: Mark, mark: Mark) -> Mark {
@@ -37,6 +44,12 @@ pub fn Game.new(take puzzle: Puzzle, saved: Sheet = Sheet {}) -> Game {
     result.mark(cell) == under(clue, saved.marks.get(cell) else Mark {})
   }
 
+  claim identical(result.puzzle, old puzzle)
+  claim every cross in result.sheet.crosses { saved.crosses.has(cross) }
+  claim result.sheet.crosses == saved.crosses or any cross in saved.crosses {
+    not is_playable(cross, result.puzzle.clues, result.sheet.marks)
+  }
+
   var marks = Marks()
   for cell, clue in puzzle.clues {
     invariant every done, _ in marks { puzzle.clues.has(done) }
@@ -47,9 +60,18 @@ pub fn Game.new(take puzzle: Puzzle, saved: Sheet = Sheet {}) -> Game {
     marks[cell] = under(clue, saved.marks.get(cell) else Mark {})
   }
 
-  crosses =
-    saved.crosses.filter(cross => puzzle.clues.get(cross.cell) is some(clue) and clue.wings is none)
+  crosses = saved.crosses.filter(cross => {
+    puzzle.clues.get(cross.cell) is some(clue)
+      and clue.wings is none
+      and marks.get(cross.cell)?.wings != cross.axis
+  })
+
   Game { puzzle, sheet: Sheet { marks, crosses } }
+}
+
+// The page makes its game anew from the sheet after every move, which loses no mark or cross.
+pub proof fn comes_back_from_its_sheet(game: Game) {
+  claim Game(game.puzzle, saved: game.sheet).sheet == game.sheet
 }
 
 pub fn Game.mark(self, cell: Cell) -> Mark { @sheet.marks.get(cell) else Mark {} }

@@ -49,6 +49,12 @@ test "a saved sheet can't change the clues or add bats" {
   expect game.sheet == Sheet { marks: read_sketch("3/  2-") }
 }
 
+test "a saved sheet can't have wings that are both chosen and crossed out" {
+  crosses = [Cross { cell: waiting, axis: :level }, Cross { cell: waiting, axis: :rising }]
+  game = pair(saved: Sheet { marks: read_sketch("?/  2-"), crosses })
+  expect game.mark(waiting).wings == :level and game.crossed_axes(waiting) == [:rising]
+}
+
 test "a game comes back from its saved sheet" (moves: List<(Bool, Move)>) {
   var game = pair()
   for (is_free, move) in moves {
