@@ -56,13 +56,24 @@ const month_names: List<Text> =
   "Jan Feb Mar Apr May Jun Jul Aug Sep Oct Nov Dec".split(' ').map(name => Text(name))
 
 pub fn RoostId.puzzle(self) -> Puzzle {
+  // A wave is typed as one digit. For the lessons, that's only tested.
+  claim self is :lesson(_) or every _, bat in result.answer.bats { bat.wave <= 9 }
+
   match self {
     :lesson(lesson) => {
       Puzzle.of(read_sketch(lessons.sketch(lesson))) else panic("a lesson can't be solved")
     }
     :numbered(level, number) => set_puzzle(level.recipe, 100 * Int(level) + number)
-    :nightly(date) => set_puzzle(Level.bough.recipe, 1_000_000 + date.day_number())
+    :nightly(date) => nightly_puzzle(date)
   }
+}
+
+fn nightly_puzzle(date: Date) -> Puzzle {
+  // Every night that a link can name has a puzzle.
+  claim never panics
+  claim terminates
+
+  set_puzzle(Level.bough.recipe, 1_000_000 + date.day_number())
 }
 
 // The first roost after this one that isn't solved yet, going round to the start if need be.

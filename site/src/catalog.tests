@@ -30,6 +30,15 @@ fn expect_sound(puzzle: Puzzle) {
   watched = waves_by_watching(Map.of(bats.keys(), cell => (cell, bats[cell].wings)))
   expect bats.all((cell, bat) => watched.get(cell) == bat.wave)
 
+  // The solver finds that answer from the clues alone.
+  expect Puzzle.of(puzzle.clues) == puzzle
+  expect puzzle.clues.all((_, clue) => not clue.is_complete())
+
+  // The arrow keys follow the order of the clues, and hints look for mistakes in that of the
+  // answer.
+  expect puzzle.clues.keys() == bats.keys().sorted_by(cell => (cell.r, cell.q))
+  expect bats.keys() == puzzle.clues.keys().sorted_by(cell => bats[cell].wave)
+
   // A wave is typed as one digit.
   expect 4 <= puzzle.answer.wave_count() <= 9
 }
@@ -41,6 +50,18 @@ test "every roost of the course can be made, and empties as it says" {
 
 test "so can the roost of any night" {
   expect_sound(roost(each("night-0000-01-01", "night-2027-01-08", "night-9999-12-31")).puzzle())
+}
+
+test "every night of a year is sound, and has a puzzle of its own" {
+  set_time_limit(180s)
+  first = Date.of(2027, 1, 1) else panic("that's a date")
+  var seen = List<Puzzle>()
+  for day in 0..365 {
+    puzzle = RoostId.nightly(first.plus_days(day) else panic("that's a date")).puzzle()
+    expect_sound(puzzle)
+    expect not seen.has(puzzle)
+    seen.push(puzzle)
+  }
 }
 
 test "the next roost is the next one that isn't solved" {

@@ -35,8 +35,10 @@ pub fn Cell.column(self) -> Int { 2 * Int(@q) + @r }
 // How many steps this cell is from the middle of the comb.
 pub fn Cell.ring(self) -> Int { max(max(Int(@q).abs(), Int(@r).abs()), (Int(@q) + @r).abs()) }
 
+pub type Radius = i8 where it >= 0
+
 // The cells of a six-sided comb, in reading order.
-pub fn cells_within(radius: i8) -> List<Cell> {
+pub fn cells_within(radius: Radius) -> List<Cell> {
   var cells = List<Cell>()
   for r in -radius..=radius {
     for q in -radius..=radius {

@@ -1,25 +1,36 @@
 // Grows a random roost from the outside in, so that it's as crowded as it can be and still empty.
 import random { Rng }
 import ./comb { Axis, Cell }
-import ./roost { Roost }
+import ./roost { Roost, Wave }
 
 data Perch { cell: Cell, wings: Axis }
 
 // Hangs bats one at a time until there's no room for another that would leave by the last wave.
-pub fn grow_roost(cells: [Cell], last_wave: Int, edit rng: Rng) -> Roost {
+pub fn grow_roost(cells: [Cell], last_wave: Wave, edit rng: Rng) -> Roost {
+  claim every _, bat in result.bats { bat.wave <= last_wave }
+
   var roost = Roost(), vacant = Set.of(cells)
   while best_perch(roost, vacant, last_wave, edit rng) is some(perch) {
+    invariant every cell in vacant { roost.has_room_at(cell) }
+    invariant every _, bat in roost.bats { bat.wave <= last_wave }
+    decreases vacant.size
+
     if not roost.hang(perch.cell, perch.wings) { panic("a vacant cell had no room") }
     vacant.swap_remove(perch.cell)
 
     // A cell that's empty when wings are aimed at it has to stay empty, or the bat would be late.
-    for cell in perch.cell.span(perch.wings) { vacant.swap_remove(cell) }
+    vacant.swap_remove(perch.cell.left(perch.wings))
+    vacant.swap_remove(perch.cell.right(perch.wings))
   }
 
   roost
 }
 
 fn best_perch(roost: Roost, vacant: Set<Cell>, last_wave: Int, edit rng: Rng) -> Perch? {
+  claim if result is some(perch) {
+    vacant.has(perch.cell) and roost.wave_along(perch.cell, perch.wings) <= last_wave
+  }
+
   var best: Perch? = none, best_appeal = Int.min_value()
   for cell in vacant {
     for wings in Axis.all {

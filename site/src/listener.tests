@@ -1,5 +1,5 @@
-// Reads a hint's sentences back, as a player would, and checks all that they say against the answer.
-// It knows nothing of the notes that they were made from.
+// Reads a hint's sentences back, as a player would, and checks all that they say against the
+// answer. It knows nothing of the notes that they were made from.
 import ./comb { Axis, Cell }
 import ./game { Cross }
 import ./helpers { blocks }
@@ -63,7 +63,8 @@ fn Listener.is_true_objection(self, reason: Str, cell: Cell, axis: Axis) -> Bool
       blocks(@cell_of(other), cell, axis) and @bats[@cell_of(other)].wave >= @bats[cell].wave
     }
     ["it", "would", "be", "gone", "by", "wave", gone, "but", "it", "leaves", ..] => {
-      @first_clear_wave(cell, axis) <= number(gone) < @bats[cell].wave and @leaves(cell, words[10..])
+      @first_clear_wave(cell, axis) <= number(gone) < @bats[cell].wave
+        and @leaves(cell, words[10..])
     }
     else => false
   }

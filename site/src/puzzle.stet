@@ -1,6 +1,7 @@
 // A roost with enough clues to work it out.
-import ./marks { Marks, are_complete, fits }
-import ./roost { Roost, leave_alike }
+import ./comb { Cell }
+import ./marks { Mark, Marks, are_complete, fits }
+import ./roost { Roost, leave_alike, wings_settle_waves }
 import ./solver { solve }
 
 pub type Puzzle { pub readonly answer: Roost, pub readonly clues: Marks }
@@ -13,7 +14,8 @@ pub type Puzzle { pub readonly answer: Roost, pub readonly clues: Marks }
   claim every cell, clue in @clues {
     if @answer.hides_wings(cell) { clue.wings is not none }
   }
-  // In the brief's terms: if bats can be turned and all still leave as before, their wings are given.
+  // In the brief's terms: if bats can be turned and all still leave as before, their wings are
+  // given.
   claim every other: Roost {
     every cell, clue in @clues {
       if leave_alike(@answer, other) and clue.wings is none {
@@ -40,4 +42,37 @@ fn roost_from(marks: Marks) -> Roost? {
   }
 
   roost
+}
+
+// The easiest puzzle of a roost. Every bat shows its wings, from which the waves can be counted.
+pub fn Puzzle.showing_wings(roost: Roost) -> Puzzle {
+  claim every cell: Cell { result.answer.bats.get(cell) == roost.bats.get(cell) }
+  claim every _, clue in result.clues { clue.wave is none and clue.wings is not none }
+
+  answer = roost.in_order_of_departure()
+  in_reading_order = answer.bats.keys().sorted_by(cell => (cell.r, cell.q))
+  clues = Map.of(in_reading_order, cell => (cell, Mark { wings: answer.bats[cell].wings }))
+  prove every cell: Cell { clues.get(cell)?.wings == answer.bats.get(cell)?.wings }
+  prove every other: Roost {
+    every cell: Cell {
+      if fits(other, clues) { other.bats.get(cell) == answer.bats.get(cell) }
+    }
+  } by {
+    wings_settle_waves(other, answer, cell)
+  }
+
+  Puzzle { answer, clues }
+}
+
+// Changes one bat's clue, unless the solver would then get stuck.
+pub fn Puzzle.try_clue(edit self, cell: Cell, clue: Mark, depth: Int) {
+  proved require @answer.bats.get(cell) is some(bat) and clue.is_true_of(bat)
+  proved require not @answer.hides_wings(cell)
+  claim identical(@answer, old @answer)
+  claim every other, it in @clues { it == clue or (old @clues).get(other) == it }
+  claim identical(@clues, old @clues) or are_complete(solve(@clues, depth: depth))
+
+  var clues = @clues
+  clues[cell] = clue
+  if are_complete(solve(clues, depth: depth)) { @clues = clues }
 }

@@ -32,6 +32,14 @@ pub fn Roost.wave_along(self, cell: Cell, axis: Axis) -> Int {
 
 pub fn Roost.wave_count(self) -> Int { @bats.values().map(bat => bat.wave).max() else 0 }
 
+// The same roost, with its bats listed wave by wave, and in reading order within each wave.
+pub fn Roost.in_order_of_departure(self) -> Roost {
+  claim every cell: Cell { result.bats.get(cell) == @bats.get(cell) }
+
+  cells = @bats.keys().sorted_by(cell => (@wave_at(cell), cell.r, cell.q))
+  Roost { bats: Map.of(cells, cell => (cell, @bats[cell])) }
+}
+
 // Whether a new bat could hang here without getting in the way of any that's already in the roost.
 pub fn Roost.has_room_at(self, cell: Cell) -> Bool {
   not @bats.has(cell) and Axis.all.all(axis => {
@@ -44,6 +52,7 @@ pub fn Roost.hang(edit self, cell: Cell, wings: Axis) -> Bool {
   claim result == old (@has_room_at(cell) and @wave_along(cell, wings) <= wave_limit)
   claim if result { @bats.get(cell)?.wings == wings } else { identical(self, old self) }
   claim every other, bat in old @bats { @bats.get(other) == bat }
+  claim every other: Cell { other == cell or @bats.get(other) == (old @bats).get(other) }
 
   if not @has_room_at(cell) { return false }
   wave = Wave.of(@wave_along(cell, wings)) else return false
@@ -100,5 +109,17 @@ pub proof fn is_never_deadlocked(roost: Roost, group: [Cell]) {
 
   if group.min_by(cell => roost.wave_at(cell)) is some(first) {
     prove every cell in group { roost.wave_at(first) <= roost.wave_at(cell) }
+  }
+}
+
+// Roosts whose bats all have the same wings leave in the same order.
+pub proof fn wings_settle_waves(one: Roost, other: Roost, cell: Cell) {
+  require every it: Cell { one.bats.get(it)?.wings == other.bats.get(it)?.wings }
+  claim one.bats.get(cell) == other.bats.get(cell)
+  decreases one.wave_at(cell)
+
+  if one.bats.get(cell) is some(bat) {
+    wings_settle_waves(one, other, cell.left(bat.wings))
+    wings_settle_waves(one, other, cell.right(bat.wings))
   }
 }

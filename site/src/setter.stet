@@ -1,14 +1,14 @@
 // Sets a puzzle: grows a roost, and then takes away every clue that the solver can do without.
 import random { Rng }
-import ./comb { Cell, cells_within }
+import ./comb { Cell, Radius, cells_within }
 import ./grow { grow_roost }
 import ./marks { Mark, Marks, are_complete }
 import ./puzzle { Puzzle }
-import ./roost { Roost }
+import ./roost { Roost, Wave }
 import ./solver { solve }
 
 // `depth` is how many rounds of inference the hardest step may take.
-pub data Recipe { radius: i8, last_wave: Int, depth: Int }
+pub data Recipe { radius: Radius, last_wave: Wave, depth: Int }
 
 const roosts_to_try = 6
 
@@ -17,10 +17,25 @@ const roosts_to_try = 6
 const share_of_numbers = 0.75
 
 pub fn set_puzzle(recipe: Recipe, seed: Int) -> Puzzle {
+  // Every seed gives a puzzle.
+  claim never panics
+  claim terminates
+
+  // It's over by the recipe's last wave, and no bat shows both of its facts.
+  claim every _, bat in result.answer.bats { bat.wave <= recipe.last_wave }
+  claim every _, clue in result.clues { not clue.is_complete() }
+
+  // It takes no guessing.
+  claim is_fair(result.clues, recipe.depth)
+
   var rng = random.new(seed)
   roost = choose_roost(recipe, edit rng)
-  clues = choose_clues(roost, recipe.depth, edit rng)
-  Puzzle.of(clues) else panic("the setter took away a clue that was needed")
+  choose_clues(roost, recipe.depth, edit rng)
+}
+
+// Either the solver finishes it, or all the wings are shown and there's only counting to do.
+spec fn is_fair(clues: Marks, depth: Int) -> Bool {
+  are_complete(solve(clues, depth: depth)) or every _, clue in clues { clue.wings is not none }
 }
 
 // The best roost is the one with the most wings to work out, and the most waves.
@@ -36,26 +51,30 @@ fn revealed_cells(roost: Roost) -> List<Cell> {
   roost.bats.keys().filter(cell => not roost.hides_wings(cell))
 }
 
-// This starts with every bat showing its wings, from which the waves can simply be counted.
-fn choose_clues(roost: Roost, depth: Int, edit rng: Rng) -> Marks {
-  in_reading_order = roost.bats.keys().sorted_by(cell => (cell.r, cell.q))
-  var clues = Map.of(in_reading_order, cell => (cell, Mark { wings: roost.bats[cell].wings }))
-  var cells = revealed_cells(roost)
+// This is a puzzle at every step, so there's no way for it to fail.
+fn choose_clues(roost: Roost, depth: Int, edit rng: Rng) -> Puzzle {
+  claim every cell: Cell { result.answer.bats.get(cell) == roost.bats.get(cell) }
+
+  var puzzle = Puzzle.showing_wings(roost), cells = revealed_cells(roost)
+  spec answer = puzzle.answer
+  prove every cell: Cell { answer.hides_wings(cell) == roost.hides_wings(cell) }
+  prove every cell in cells { roost.bats.has(cell) and not answer.hides_wings(cell) }
 
   rng.shuffle(edit cells)
   for cell in cells {
+    invariant identical(puzzle.answer, answer)
+
     if rng.chance(share_of_numbers) {
-      try_clue(edit clues, cell, Mark { wave: roost.bats[cell].wave }, depth)
+      puzzle.try_clue(cell, Mark { wave: roost.bats[cell].wave }, depth)
     }
   }
 
   rng.shuffle(edit cells)
-  for cell in cells { try_clue(edit clues, cell, Mark {}, depth) }
-  clues
-}
+  for cell in cells {
+    invariant identical(puzzle.answer, answer)
 
-// Changes one bat's clue, and changes it back if the solver then gets stuck.
-fn try_clue(edit clues: Marks, cell: Cell, clue: Mark, depth: Int) {
-  before = replace(edit clues[cell], clue)
-  if not are_complete(solve(clues, depth: depth)) { clues[cell] = before }
+    puzzle.try_clue(cell, Mark {}, depth)
+  }
+
+  puzzle
 }
