@@ -26,8 +26,14 @@ pub fn hint_for(game: Game) -> Hint? {
   claim if result is some(:next(it)) { is_true(it.fact, game.puzzle.answer, it.cell) }
   claim if result is some(:mistake(cell, slip)) { is_wrong(game, cell, slip) }
 
-  // While any number or wings are wrong, the hint is about a mistake.
+  // While any number, wings or cross is wrong, the hint is about a mistake.
   claim fits(game.puzzle.answer, game.sheet.marks) or result is some(:mistake(_, _))
+  claim every cell: Cell {
+    not is_wrong(game, cell, :cross) or result is some(:mistake(_, _))
+  }
+
+  // It never gives a fact that's already written.
+  claim if result is some(:next(it)) { is_missing(it.fact, game.sheet.marks, it.cell) }
 
   if find_mistake(game) is some((cell, slip)) { return :mistake(cell, slip) }
   :next(try easiest_deduction(game.sheet.marks))
@@ -35,6 +41,11 @@ pub fn hint_for(game: Game) -> Hint? {
 
 spec fn is_true(fact: Fact, roost: Roost, cell: Cell) -> Bool {
   roost.bats.get(cell) is some(bat) and (fact == :wave(bat.wave) or fact == :wings(bat.wings))
+}
+
+spec fn is_missing(fact: Fact, marks: Marks, cell: Cell) -> Bool {
+  mark = marks.get(cell) else return false
+  if fact is :wave(_) { mark.wave is none } else { mark.wings is none }
 }
 
 spec fn is_wrong(game: Game, cell: Cell, slip: Slip) -> Bool {
@@ -51,6 +62,7 @@ spec fn is_wrong(game: Game, cell: Cell, slip: Slip) -> Bool {
 fn find_mistake(game: Game) -> (Cell, Slip)? {
   claim if result is some((cell, slip)) { is_wrong(game, cell, slip) }
   claim if result is none { fits(game.puzzle.answer, game.sheet.marks) }
+  claim every cell: Cell { result is not none or not is_wrong(game, cell, :cross) }
 
   for cell, bat in game.puzzle.answer.bats {
     mark = game.mark(cell)
@@ -66,6 +78,8 @@ fn easiest_deduction(marks: Marks) -> Deduction? {
   claim every roost: Roost {
     if fits(roost, marks) and result is some(it) { is_true(it.fact, roost, it.cell) }
   }
+
+  claim if result is some(it) { is_missing(it.fact, marks, it.cell) }
 
   (cell, chain) = try shortest_chain(marks)
   Deduction { cell, fact: try fact_after(marks, chain, cell), chain }
@@ -100,6 +114,8 @@ fn fact_after(marks: Marks, chain: [Inference], cell: Cell) -> Fact? {
   claim every roost: Roost {
     if fits(roost, marks) and result is some(fact) { is_true(fact, roost, cell) }
   }
+
+  claim if result is some(fact) { is_missing(fact, marks, cell) }
 
   var notes = notes_from(marks)
   for inference in chain { infer(edit notes, inference) }
