@@ -16,6 +16,11 @@ pub fn Progress.record(edit self, slug: Str, game: Game) {
   claim every solved in old @solved { @solved.has(solved) }
   claim every other, sheet in old @sheets { other == slug or @sheets.get(other) == sheet }
 
+  // The game is kept unless nothing is written on it, and only winning it counts as solving it.
+  claim if game.is_untouched() { not @sheets.has(slug) } else { @sheets.get(slug) == game.sheet }
+  claim @solved.has(slug) == (game.is_solved() or old @solved.has(slug))
+  claim every other in @solved { other == slug or (old @solved).has(other) }
+
   if game.is_untouched() { @sheets.swap_remove(slug) } else { @sheets[slug] = game.sheet }
   if game.is_solved() { @solved.add(slug) }
 }

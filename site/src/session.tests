@@ -1,4 +1,4 @@
-import test_tabs { open_tab, wait }
+import test_tabs { css, open_tab, wait }
 import ./player { drawn, number }
 
 with test_tabs
@@ -68,4 +68,49 @@ test "a move that changes nothing isn't a step to undo" {
   tab.press("l")
   tab.press("backspace")
   expect tab.is_disabled("Undo")
+}
+
+test "Undo ends at a reload, and doesn't reach back into another roost" {
+  tab = open_tab("/")
+  number(tab, [(1, 0, 1)])
+  tab.reload()
+  expect tab.is_disabled("Undo")
+  number(tab, [(2, 0, 1)])
+  tab.click("Roosts")
+  tab.click("Nook 1")
+  tab.back()
+  expect tab.is_disabled("Undo") and drawn(tab, 2, 0) == "1/"
+}
+
+test "a game that's started over stays blank after a reload, and isn't listed as begun" {
+  tab = open_tab("/")
+  number(tab, [(1, 0, 1)])
+  tab.click("Start over")
+  tab.reload()
+  expect drawn(tab, 1, 0) == `?\`
+  tab.click("Roosts")
+  expect tab.count(css("a[data-status=unplayed]")) == 77
+}
+
+test "tabs that play different roosts keep each other's games" {
+  (one, two) = (open_tab("/?roost=lesson-1"), open_tab("/?roost=lesson-2"))
+  number(one, [(1, 0, 1)])
+  two.press("shift+r")
+  number(one, [(2, 0, 3)])
+  for tab in [one, two] { tab.reload() }
+  expect drawn(one, 1, 0) == `1\` and drawn(one, 2, 0) == "3/"
+  expect two.attribute(css("#bat_1_0 .cross"), "data-wings") == "rising"
+}
+
+test "a game that the first version of the page saved still opens" {
+  tab = open_tab("/?roost=lesson-4")
+  marks = `"marks":[[{"q":1,"r":0},{"wave":3,"wings":"rising"}]]`
+  crosses = `"crosses":[{"cell":{"q":1,"r":0},"axis":"level"}]`
+  sheets = `"sheets":{"lesson-4":{` + "{marks},{crosses}" + `}}`
+  tab.store(:local, "progress", `{"solved":["nook-2"],` + sheets + `}`)
+  tab.reload()
+  expect drawn(tab, 1, 0) == "3/"
+  expect tab.attribute(css("#bat_1_0 .cross"), "data-wings") == "level"
+  tab.click("Roosts")
+  expect tab.is_visible("Nook 2, solved")
 }
