@@ -30,7 +30,13 @@ pub fn Roost.wave_along(self, cell: Cell, axis: Axis) -> Int {
   1 + max(@wave_at(cell.left(axis)), @wave_at(cell.right(axis)))
 }
 
-pub fn Roost.wave_count(self) -> Int { @bats.values().map(bat => bat.wave).max() else 0 }
+pub fn Roost.wave_count(self) -> Int {
+  // The pad and the flight both stop here, so it has to be the wave of the last bat to leave.
+  claim every _, bat in @bats { bat.wave <= result }
+  claim if @bats.is_empty() { result == 0 } else { any _, bat in @bats { bat.wave == result } }
+
+  @bats.values().map(bat => bat.wave).max() else 0
+}
 
 // The same roost, with its bats listed wave by wave, and in reading order within each wave.
 pub fn Roost.in_order_of_departure(self) -> Roost {
