@@ -17,19 +17,26 @@ These are proved, for every roost and not just those on the list. A roost here i
 
 - **A bat leaves exactly one wave after the last bat blocking it,** or in the first if nothing does. So each wave is just the bats that have room.
 - **No roost is deadlocked.** There's no group of bats in which each waits for another.
-- **A puzzle has exactly one answer.** The solver is proved never to rule out a roost that fits the clues. Each puzzle is checked as it's made, and is refused unless that solver finishes it with no guessing.
-- **Wings that the order of departure can't reveal are given.** This too is checked on every puzzle as it's made.
+- **Every night has a puzzle.** The setter always finishes and never panics, whatever its seed. No bat of its puzzles shows both facts, and no numbered or nightly roost takes more than nine waves.
+- **A puzzle has exactly one answer.** In one from the setter, either the solver finds it with no guessing, or all the wings are shown and there's only counting to do.
+- **Wings that the order of departure can't reveal are given.** If any bats could be turned, and every bat would still leave in the same wave, then those bats show their wings.
 - **Clues can't be changed,** by a move or by a saved game.
+- **A move does what it says, and no more.** It changes no other bat, and setting a bat's number leaves its wings alone, and the other way round. Wings are never both chosen and ruled out, even in a saved game.
 - **A game is won just when every bat has both facts right.**
-- **The red warning is never a false alarm.** If all your marks could be true, no bat is flagged. A bat whose number is wrong for its wings is always flagged once its blockers have numbers.
-- **A hint never gives a wrong fact, or calls a right mark wrong.** While a number or wings are wrong, it points out a mistake instead.
+- **Recording a game keeps its marks and crosses,** and changes no other roost's. Only a win adds a roost to the solved ones, and recording never takes one off.
+- **The red warning is never a false alarm.** If all your marks could be true, no bat is flagged, and the reason that's found for a flag is always true. A bat is always flagged if it and a neighbor aim their wings at each other, if a bat at its wingtip leaves no sooner than it does, or if its blockers have numbers and its own is wrong for them.
+- **A hint never gives a wrong fact or one that's already written, and never calls a right mark wrong.** While a number, wings or a cross is wrong, it points out a mistake instead. No step of its reasoning rules out the answer.
 
-These are only tested:
+The four lessons are drawn by hand, and are checked at run time, as each is opened, for one answer and for hidden wings. One that failed would panic, so a test opens them all.
 
-- That the setter always comes up with a puzzle that passes those checks. Every roost on the list is tried, and a few nights.
-- That there's always a hint to give, and the words that explain it.
-- Which cells are neighbors. The proofs take that from comb.stet, and tests compare whole roosts with a separate model that plays out the evening.
-- All that the page draws and does: which bats show the warning, the pad, keys, dragging, Undo, saving, addresses and the order of the flight.
+The proofs stop at these, which are only tested:
+
+- Which cells are neighbors, and what it means for marks to fit a roost. The proofs take those from comb.stet and marks.stet. Tests compare whole roosts with a separate model that plays out the evening, which also checks just which wings are hidden.
+- That a name keeps its puzzle. Every roost on the list is pinned, and eight nights, and four of those are read back from the page.
+- That the puzzles are worth playing: crowded, of four waves or more, with no needless clue, and different each night. Every night of 2027 is tried for its waves and for repeats.
+- That a full board which is wrong shows a warning somewhere. That's tried with one bat wrong at a time.
+- That there's always a hint to give, and the words of hints and warnings. Every roost on the list, and some random nights, are played by their hints, and each sentence is read back and compared with the answer.
+- All that the page draws and does: which bats show the warning, the pad, keys, dragging, Undo, the browser's storage, addresses and the order of the flight.
 
 The colors and the motion of the flight were only checked by eye.
 
@@ -40,7 +47,7 @@ The colors and the motion of the flight were only checked by eye.
 - A solved roost is locked until you start it over, and stays solved on the list after that.
 - Tonight's roost goes by the device's date, and a link can name any night.
 - Undo lasts until you reload, open another roost or play in another tab.
-- A roost is made from its name each time, so a change to the setter changes what old links and saved games refer to. A test pins one roost to catch that.
+- A roost is made from its name each time, so a change to the setter changes what old links and saved games refer to. The pins in catalog.tests are there to catch that, so don't just update them.
 
 ## Where things are, in site/src
 
