@@ -33,7 +33,11 @@ pub fn Roost.wave_along(self, cell: Cell, axis: Axis) -> Int {
 pub fn Roost.wave_count(self) -> Int {
   // The pad and the flight both stop here, so it has to be the wave of the last bat to leave.
   claim every _, bat in @bats { bat.wave <= result }
-  claim if @bats.is_empty() { result == 0 } else { any _, bat in @bats { bat.wave == result } }
+  claim if @bats.is_empty() {
+    result == 0
+  } else {
+    any _, bat in @bats { bat.wave == result }
+  }
 
   @bats.values().map(bat => bat.wave).max() else 0
 }

@@ -40,6 +40,8 @@ spec fn is_fair(clues: Marks, depth: Int) -> Bool {
 
 // The best roost is the one with the most wings to work out, and the most waves.
 fn choose_roost(recipe: Recipe, edit rng: Rng) -> Roost {
+  claim every _, bat in result.bats { bat.wave <= recipe.last_wave }
+
   cells = cells_within(recipe.radius)
   roosts = List.filled_by(roosts_to_try, _ => grow_roost(cells, recipe.last_wave, edit rng))
   roosts.max_by(roost => revealed_cells(roost).size + roost.wave_count())
