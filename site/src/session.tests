@@ -48,6 +48,16 @@ test "two tabs share a game, and neither can undo the other's moves" {
   expect one.is_disabled("Undo") and drawn(one, 2, 0) == "3/"
 }
 
+test "a tab that slept through another's moves doesn't wipe them out" {
+  other = open_tab("/", browser: "other")
+  number(other, [(1, 0, 1), (2, 0, 1)])
+  tab = open_tab("/")
+  tab.store(:local, "progress", other.stored(:local, "progress"), is_heard: false)
+  number(tab, [(3, 0, 2)])
+  tab.reload()
+  expect [1, 2, 3].map(q => drawn(tab, q, 0)).join(" ") == `1\ 1/ 2-`
+}
+
 test "the game goes on when nothing can be saved" {
   tab = open_tab("/")
   tab.set_storage_full(true)
