@@ -1,7 +1,9 @@
-import test_tabs { css, open_tab, wait }
-import ./player { drawn, number }
+import test_tabs { BrowserTab, css, open_tab, wait }
+import ./player { bat, drawn, number }
 
 with test_tabs
+
+fn top_row(tab: BrowserTab) -> Text { [1, 2, 3].map(q => drawn(tab, q, 0)).join(" ") }
 
 test "Undo and Redo go through the moves, and a new move ends Redo" {
   tab = open_tab("/")
@@ -39,9 +41,7 @@ test "two tabs share a game, and neither can undo the other's moves" {
   number(two, [(2, 0, 3)])
   number(one, [(3, 0, 2)])
   wait(1s)
-  for tab in [one, two] {
-    expect [1, 2, 3].map(q => drawn(tab, q, 0)).join(" ") == `1\ 3/ 2-`
-  }
+  for tab in [one, two] { expect top_row(tab) == `1\ 3/ 2-` }
 
   expect two.is_disabled("Undo")
   one.click("Undo")
@@ -55,7 +55,30 @@ test "a tab that slept through another's moves doesn't wipe them out" {
   tab.store(:local, "progress", other.stored(:local, "progress"), is_heard: false)
   number(tab, [(3, 0, 2)])
   tab.reload()
-  expect [1, 2, 3].map(q => drawn(tab, q, 0)).join(" ") == `1\ 1/ 2-`
+  expect top_row(tab) == `1\ 1/ 2-`
+}
+
+test "whatever a tab does, it builds on what another has saved, even if it never heard of that" {
+  (tab, other) = (open_tab("/"), open_tab("/", browser: "other"))
+  number(tab, [(1, 0, 1), (2, 0, 1)])
+  tab.click("Undo")
+  number(other, [(1, 0, 1), (3, 0, 2)])
+  tab.store(:local, "progress", other.stored(:local, "progress"), is_heard: each(true, false))
+  (keys, starts_over, expected) = each(
+    ("3", false, `3\ ?/ 2-`),
+    ("backspace", false, `?\ ?/ 2-`),
+    ("h h h", false, `1\ 1/ 2-`),
+    ("ctrl+z", false, `1\ ?/ 2-`),
+    ("ctrl+y", false, `1\ ?/ 2-`),
+    ("3 ctrl+z ctrl+z", false, `1\ ?/ 2-`),
+    ("ctrl+z ctrl+z", true, `1\ ?/ 2-`),
+  )
+  tab.click(bat(1, 0))
+  if starts_over { tab.click("Start over") }
+  for key in keys.words() { tab.press(key) }
+  expect top_row(tab) == expected
+  tab.reload()
+  expect top_row(tab) == expected
 }
 
 test "the game goes on when nothing can be saved" {
