@@ -72,6 +72,11 @@ pub fn Game.new(take puzzle: Puzzle, saved: Sheet = Sheet {}) -> Game {
 // The page makes its game anew from the sheet after every move, which loses no mark or cross.
 pub proof fn comes_back_from_its_sheet(game: Game) {
   claim Game(game.puzzle, saved: game.sheet).sheet == game.sheet
+
+  // Nor is anything lost by not saving a game that's untouched.
+  claim if game.is_untouched() { Game(game.puzzle).sheet == game.sheet }
+
+  prove every cell, clue in game.puzzle.clues { Game(game.puzzle).sheet.marks.get(cell) == clue }
 }
 
 pub fn Game.mark(self, cell: Cell) -> Mark { @sheet.marks.get(cell) else Mark {} }

@@ -1,6 +1,8 @@
 // What's kept in the browser between visits.
 import json { Json }
-import ./game { Game, Sheet }
+import ./comb { Cell }
+import ./game { Game, Move, Sheet, comes_back_from_its_sheet }
+import ./puzzle { Puzzle }
 
 // Both of these go by a roost's slug. One that has been solved stays so if it's played again.
 pub data Progress { sheets: Map<Text, Sheet> = Map(), solved: Set<Text> = Set() }
@@ -12,15 +14,66 @@ pub fn Progress.status(self, slug: Str) -> Status {
   if @solved.has(slug) { :solved } else if @sheets.has(slug) { :begun } else { :unplayed }
 }
 
-pub fn Progress.record(edit self, slug: Str, game: Game) {
+pub fn Progress.game(self, slug: Str, take puzzle: Puzzle) -> Game {
+  Game(puzzle, saved: @sheets.get(slug) else Sheet {})
+}
+
+pub data Step { before: Sheet, after: Sheet }
+
+// Makes a move in the game that's saved. A solved roost is left as it is.
+pub fn Progress.play(edit self, slug: Str, puzzle: Puzzle, cell: Cell, move: Move) -> Step {
+  // No other bat loses what was saved on it, whatever the player's tab was showing.
+  spec was = old @game(slug, puzzle)
+  claim result == Step { before: was.sheet, after: @game(slug, puzzle).sheet }
+  claim every other, mark in result.before.marks {
+    other == cell or result.after.marks.get(other) == mark
+  }
+
+  claim if was.is_solved() { identical(self, old self) }
+
+  var game = @game(slug, puzzle)
+  before = copy game.sheet
+  if not game.is_solved() {
+    game.play(cell, move)
+    @record(slug, game)
+  }
+
+  Step { before, after: game.sheet }
+}
+
+pub fn Progress.start_over(edit self, slug: Str, puzzle: Puzzle) -> Step {
+  // All that's wiped is handed back, for Undo.
+  claim result.before == (old @game(slug, puzzle)).sheet
+
+  (before, blank) = (@game(slug, puzzle).sheet, Game(puzzle))
+  @record(slug, blank)
+  Step { before, after: blank.sheet }
+}
+
+// Goes from one sheet to another, as Undo and Redo do, unless the game has moved on from the first.
+pub fn Progress.retrace(edit self, slug: Str, puzzle: Puzzle, step: Step) -> Bool {
+  claim result == ((old @game(slug, puzzle)).sheet == step.before)
+  claim result or identical(self, old self)
+
+  if @game(slug, puzzle).sheet != step.before { return false }
+  @record(slug, Game(puzzle, saved: step.after))
+  true
+}
+
+// This is private because a tab's copy of a game may be out of date.
+fn Progress.record(edit self, slug: Str, game: Game) {
   claim every solved in old @solved { @solved.has(solved) }
   claim every other, sheet in old @sheets { other == slug or @sheets.get(other) == sheet }
+
+  // The game opens again with every mark and cross.
+  claim @game(slug, game.puzzle).sheet == game.sheet
 
   // The game is kept unless nothing is written on it, and only winning it counts as solving it.
   claim if game.is_untouched() { not @sheets.has(slug) } else { @sheets.get(slug) == game.sheet }
   claim @solved.has(slug) == (game.is_solved() or old @solved.has(slug))
   claim every other in @solved { other == slug or (old @solved).has(other) }
 
+  proof comes_back_from_its_sheet(game)
   if game.is_untouched() { @sheets.swap_remove(slug) } else { @sheets[slug] = game.sheet }
   if game.is_solved() { @solved.add(slug) }
 }

@@ -4,8 +4,8 @@ import extra/undo { History }
 import ./address
 import ./clashes { all_clashes }
 import ./comb { Axis, Cell }
-import ./game { Game, Move, Sheet }
-import ./progress { Progress }
+import ./game { Move, Sheet }
+import ./progress { Progress, Step }
 import ./roost { Wave }
 
 // If another tab has played, Undo here would wipe out its moves.
@@ -18,7 +18,7 @@ pub var selected = @puzzle.clues.keys()[0]
 pub var history = History<Sheet>.new()
 
 pub live progress = @saved.value
-pub live game = Game(@puzzle, saved: @progress.sheets.get(@id.slug()) else Sheet {})
+pub live game = @progress.game(@id.slug(), @puzzle)
 pub live is_solved = @game.is_solved()
 pub live clashes = all_clashes(@game.sheet.marks)
 pub live wave_count = @puzzle.answer.wave_count()
@@ -33,12 +33,10 @@ task follow_address {
 
 pub fn select(cell: Cell) { @selected = cell }
 
-// Makes a move on the selected bat. A solved roost is left as it is.
+// Makes a move on the selected bat.
 pub fn play(move: Move) {
-  if @is_solved { return }
-  var next = copy @game
-  next.play(@selected, move)
-  step_to(next.sheet)
+  (slug, open, cell, shown) = (@id.slug(), @puzzle, @selected, @game.sheet)
+  remember(shown, @saved.change(it => it.play(slug, open, cell, move)))
 }
 
 // Choosing what a bat already shows takes it off again.
@@ -51,25 +49,27 @@ pub fn toggle_wings(axis: Axis) {
 }
 
 // This doesn't ask first, since it's one more step that Undo can take back.
-pub fn start_over() { step_to(Game(@puzzle).sheet) }
+pub fn start_over() {
+  (slug, open, shown) = (@id.slug(), @puzzle, @game.sheet)
+  remember(shown, @saved.change(it => it.start_over(slug, open)))
+}
+
+fn remember(shown: Sheet, step: Step) {
+  if step.before != shown { @history.clear() }
+  if step.after != step.before { @history.record(step.before) }
+}
 
 pub fn undo() {
   var sheet = copy @game.sheet
-  if not @is_solved and @history.undo(edit sheet) { save(sheet) }
+  if not @is_solved and @history.undo(edit sheet) { retrace_to(sheet) }
 }
 
 pub fn redo() {
   var sheet = copy @game.sheet
-  if not @is_solved and @history.redo(edit sheet) { save(sheet) }
+  if not @is_solved and @history.redo(edit sheet) { retrace_to(sheet) }
 }
 
-fn step_to(sheet: Sheet) {
-  if sheet == @game.sheet { return }
-  @history.record(@game.sheet)
-  save(sheet)
-}
-
-fn save(sheet: Sheet) {
-  (slug, next) = (@id.slug(), Game(@puzzle, saved: sheet))
-  @saved.change(it => it.record(slug, next))
+fn retrace_to(sheet: Sheet) {
+  (slug, open, step) = (@id.slug(), @puzzle, Step { before: @game.sheet, after: sheet })
+  if not @saved.change(it => it.retrace(slug, open, step)) { @history.clear() }
 }
