@@ -135,6 +135,16 @@ test "tabs that play different roosts keep each other's games" {
   expect two.attribute(css("#bat_1_0 .cross"), "data-wings") == "rising"
 }
 
+test "Start over can still be undone after a move in another tab's roost" {
+  (one, two) = (open_tab("/?roost=lesson-1"), open_tab("/?roost=lesson-2"))
+  number(one, [(1, 0, 1)])
+  one.click("Start over")
+  two.press("l")
+  wait(1s)
+  one.press("ctrl+z")
+  expect top_row(one) == `1\ ?/ ?-`
+}
+
 test "a game that the first version of the page saved still opens" {
   tab = open_tab("/?roost=lesson-4")
   marks = `"marks":[[{"q":1,"r":0},{"wave":3,"wings":"rising"}]]`
