@@ -145,6 +145,23 @@ test "Start over can still be undone after a move in another tab's roost" {
   expect top_row(one) == `1\ ?/ ?-`
 }
 
+test "another tab ends Undo and Redo just when it changes this game" {
+  one = open_tab("/?roost=lesson-2")
+  for key in ["l", "r", "ctrl+z"] { one.press(key) }
+  slug = each("lesson-2", "lesson-4")
+  two = open_tab("/?roost={slug}")
+  (keys, is_a_change) = each(("right", false), ("f", true), ("shift+f", true), ("f ctrl+z", false))
+  for key in keys.words() { two.press(key) }
+  wait(1s)
+  has_ended = slug == "lesson-2" and is_a_change
+  expect one.is_disabled("Undo") == has_ended and one.is_disabled("Redo") == has_ended
+  shown = drawn(one, 1, 0)
+  for (key, expected) in [("ctrl+y", "1/"), ("ctrl+z", "1-"), ("ctrl+z", "1?")] {
+    one.press(key)
+    expect drawn(one, 1, 0) == if has_ended { shown } else { expected }
+  }
+}
+
 test "a game that the first version of the page saved still opens" {
   tab = open_tab("/?roost=lesson-4")
   marks = `"marks":[[{"q":1,"r":0},{"wave":3,"wings":"rising"}]]`
