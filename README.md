@@ -46,7 +46,7 @@ The colors and the motion of the flight were only checked by eye.
 - The pad offers only as many waves as the roost takes, though no puzzle relies on knowing that.
 - A solved roost is locked until you start it over, and stays solved on the list after that.
 - Tonight's roost goes by the device's date, and a link can name any night.
-- Undo lasts until you reload, open another roost or play in another tab.
+- Undo lasts until you reload, open another roost or change the same game in another tab.
 - A roost is made from its name each time, so a change to the setter changes what old links and saved games refer to. The pins in catalog.tests are there to catch that, so don't just update them.
 
 ## Where things are, in site/src

@@ -35,10 +35,10 @@ view Tools() {
   live can_erase = session.game.can_erase(session.selected)
 
   <div class="tools">
-    <button disabled={not session.history.can_undo()} on.click={session.undo()}>
+    <button disabled={not session.can_undo} on.click={session.undo()}>
       <Icon name={icons.undo_2}/>"Undo"
     </button>
-    <button disabled={not session.history.can_redo()} on.click={session.redo()}>
+    <button disabled={not session.can_redo} on.click={session.redo()}>
       <Icon name={icons.redo_2}/>"Redo"
     </button>
     <button disabled={not @can_erase} on.click={session.play(:erase)}>

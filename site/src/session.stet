@@ -8,20 +8,26 @@ import ./game { Move, Sheet }
 import ./progress { Progress, Step }
 import ./roost { Wave }
 
-// If another tab has played, Undo here would wipe out its moves.
-live saved = storage.slot("progress", Progress {}, on.outside_change: @history.clear())
+live saved = storage.slot("progress", Progress {})
 
 pub var id = address.wanted_roost
 live puzzle = @id.puzzle()
 
 pub var selected = @puzzle.clues.keys()[0]
-pub var history = History<Sheet>.new()
+
+var history = History<Sheet>.new()
+
+// The sheet that the history leads up to. If another tab has changed the game since, Undo here
+// would wipe out its moves.
+var last_sheet = Sheet {}
 
 pub live progress = @saved.value
 pub live game = @progress.game(@id.slug(), @puzzle)
 pub live is_solved = @game.is_solved()
 pub live clashes = all_clashes(@game.sheet.marks)
 pub live wave_count = @puzzle.answer.wave_count()
+pub live can_undo = @history.can_undo() and @game.sheet == @last_sheet
+pub live can_redo = @history.can_redo() and @game.sheet == @last_sheet
 
 task follow_address {
   restart on address.wanted_roost
@@ -35,8 +41,8 @@ pub fn select(cell: Cell) { @selected = cell }
 
 // Makes a move on the selected bat.
 pub fn play(move: Move) {
-  (slug, open, cell, shown) = (@id.slug(), @puzzle, @selected, @game.sheet)
-  remember(shown, @saved.change(it => it.play(slug, open, cell, move)))
+  (slug, open, cell) = (@id.slug(), @puzzle, @selected)
+  remember(@saved.change(it => it.play(slug, open, cell, move)))
 }
 
 // Choosing what a bat already shows takes it off again.
@@ -50,26 +56,31 @@ pub fn toggle_wings(axis: Axis) {
 
 // This doesn't ask first, since it's one more step that Undo can take back.
 pub fn start_over() {
-  (slug, open, shown) = (@id.slug(), @puzzle, @game.sheet)
-  remember(shown, @saved.change(it => it.start_over(slug, open)))
+  (slug, open) = (@id.slug(), @puzzle)
+  remember(@saved.change(it => it.start_over(slug, open)))
 }
 
-fn remember(shown: Sheet, step: Step) {
-  if step.before != shown { @history.clear() }
+fn remember(step: Step) {
+  if step.before != @last_sheet { @history.clear() }
   if step.after != step.before { @history.record(step.before) }
+  @last_sheet = step.after
 }
 
 pub fn undo() {
-  var sheet = copy @game.sheet
+  var sheet = copy @last_sheet
   if not @is_solved and @history.undo(edit sheet) { retrace_to(sheet) }
 }
 
 pub fn redo() {
-  var sheet = copy @game.sheet
+  var sheet = copy @last_sheet
   if not @is_solved and @history.redo(edit sheet) { retrace_to(sheet) }
 }
 
 fn retrace_to(sheet: Sheet) {
-  (slug, open, step) = (@id.slug(), @puzzle, Step { before: @game.sheet, after: sheet })
-  if not @saved.change(it => it.retrace(slug, open, step)) { @history.clear() }
+  (slug, open, step) = (@id.slug(), @puzzle, Step { before: @last_sheet, after: sheet })
+  if @saved.change(it => it.retrace(slug, open, step)) {
+    @last_sheet = sheet
+  } else {
+    @history.clear()
+  }
 }
