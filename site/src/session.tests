@@ -1,5 +1,5 @@
 import test_tabs { BrowserTab, css, open_tab, wait }
-import ./player { bat, drawn, number }
+import ./player { bat, drawn, first_lesson, number }
 
 with test_tabs
 
@@ -26,6 +26,17 @@ test "starting over clears the roost, and can be undone" {
   expect tab.is_visible("0 of 9 bats awake") and tab.is_disabled("Start over")
   tab.click("Undo")
   expect drawn(tab, 1, 0) == `1\` and drawn(tab, 2, 0) == "3/"
+}
+
+test "one Undo too many doesn't lose the replay of a solved roost" {
+  tab = open_tab("/")
+  number(tab, first_lesson)
+  tab.click("Start over")
+  number(tab, [(1, 0, 1), (2, 0, 3)])
+  for _ in 0..3 { tab.click("Undo") }
+  expect tab.is_visible("Watch again")
+  for _ in 0..3 { tab.click("Redo") }
+  expect top_row(tab) == `1\ 3/ ?-`
 }
 
 test "a game is still there after a reload" {
