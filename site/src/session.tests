@@ -39,6 +39,41 @@ test "one Undo too many doesn't lose the replay of a solved roost" {
   expect top_row(tab) == `1\ 3/ ?-`
 }
 
+fn corners(tab: BrowserTab) -> Text { "{drawn(tab, 1, 0)} {drawn(tab, 2, 2)}" }
+
+type Press = start_over | wrong_number | right_number | undo | redo
+
+// The last bat's right number wins the game, until it has been started over.
+test "Redo brings back all that Undo takes, step by step" (presses: [Press; 6]) {
+  set_time_limit(120s)
+  tab = open_tab("/")
+  number(tab, first_lesson[..8])
+  tab.reload()
+  tab.click(bat(2, 2))
+  for press in presses {
+    match press {
+      :start_over => if tab.is_enabled("Start over") { tab.click("Start over") }
+      :wrong_number => tab.press("3")
+      :right_number => tab.press("2")
+      :undo => tab.press("ctrl+z")
+      :redo => tab.press("ctrl+y")
+    }
+  }
+
+  var undone = List<Text>()
+  loop {
+    shown = corners(tab)
+    tab.press("ctrl+z")
+    if corners(tab) == shown { break }
+    undone.push(shown)
+  }
+
+  for shown in undone.reversed() {
+    tab.press("ctrl+y")
+    expect corners(tab) == shown
+  }
+}
+
 test "a game is still there after a reload" {
   tab = open_tab("/")
   number(tab, [(2, 1, 4)])
