@@ -44,7 +44,7 @@ The colors and the motion of the flight were only checked by eye.
 
 - Gaps in the comb and the sky around it count as empty. A bat shows at most one clue, and many show none.
 - The pad offers only as many waves as the roost takes, though no puzzle relies on knowing that.
-- A solved roost is locked until you start it over, and stays solved on the list after that.
+- A solved roost is locked until you start it over, and stays solved on the list after that. Undo can take back a Start over, and Redo is then offered even if the roost is solved.
 - Tonight's roost goes by the device's date, and a link can name any night.
 - Undo lasts until you reload, open another roost or change the same game in another tab.
 - A roost is made from its name each time, so a change to the setter changes what old links and saved games refer to. The pins in catalog.tests are there to catch that, so don't just update them.

@@ -53,8 +53,8 @@ test "one wave can be watched by itself, and then all of them again" {
 
 test "a solved roost can't be written on or undone" {
   tab = solved_tab()
-  for key in ["3", "backspace", "ctrl+z", "h"] { tab.press(key) }
-  expect drawn(tab, 2, 2) == "2-" and tab.is_visible("Watch again")
+  for key in ["3", "backspace", "ctrl+z", "ctrl+y", "h"] { tab.press(key) }
+  expect drawn(tab, 2, 2) == "2-" and tab.is_visible("Watch again") and not tab.is_visible("Redo")
 }
 
 test "going on in the middle of the flight leaves the next roost at sunset" {

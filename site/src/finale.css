@@ -26,4 +26,5 @@ i { width: 10px; height: 10px; border: 1.5px solid; border-radius: 50%; transiti
 
 a, .again button { min-height: 42px; }
 .again { display: grid; grid-template-columns: 1fr 1fr; gap: 8px; }
+.again button:nth-child(3) { grid-column: 1 / -1; }
 .again button { border-color: var(--line); background: var(--tile); }

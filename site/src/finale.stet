@@ -36,6 +36,9 @@ pub view Finale() {
     <div class="again">
       <button on.click={dusk.watch()}><Icon name={icons.play}/>"Watch again"</button>
       <button on.click={session.start_over()}><Icon name={icons.rotate_ccw}/>"Start over"</button>
+      if session.can_redo {
+        <button on.click={session.redo()}><Icon name={icons.redo_2}/>"Redo"</button>
+      }
     </div>
   </div>
 }

@@ -48,8 +48,9 @@ const other_commands: List<Command<Action>> = Heading.all.map(
 var listener = shortcuts.Listener()
 
 pub fn press(key: KeyEvent) {
-  if session.is_solved { return }
-  action = @listener.press(key, listed_commands + other_commands) else return
+  commands =
+    (listed_commands + other_commands).filter(it => not session.is_solved or it.id == :redo)
+  action = @listener.press(key, commands) else return
 
   // Holding down any other key would flick a mark on and off, or run through all the hints.
   if key.repeat and action is not (:go(_) | :undo | :redo) { return }

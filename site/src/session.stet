@@ -71,9 +71,10 @@ pub fn undo() {
   if not @is_solved and @history.undo(edit sheet) { retrace_to(sheet) }
 }
 
+// A solved roost has something to redo only if Undo has gone back past its Start over.
 pub fn redo() {
   var sheet = copy @last_sheet
-  if not @is_solved and @history.redo(edit sheet) { retrace_to(sheet) }
+  if @history.redo(edit sheet) { retrace_to(sheet) }
 }
 
 fn retrace_to(sheet: Sheet) {

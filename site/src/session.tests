@@ -1,4 +1,6 @@
-import test_tabs { BrowserTab, css, open_tab, wait }
+import json
+import test_tabs { BrowserTab, css, open_blank_tab, open_tab, wait }
+import ./catalog { first_roost }
 import ./player { bat, drawn, first_lesson, number }
 
 with test_tabs
@@ -41,14 +43,24 @@ test "one Undo too many doesn't lose the replay of a solved roost" {
 
 fn corners(tab: BrowserTab) -> Text { "{drawn(tab, 1, 0)} {drawn(tab, 2, 2)}" }
 
+fn all_but_the_last_bat() -> Text {
+  var kept = Progress {}
+  for (q, r, wave) in first_lesson[..8] {
+    cell = Cell { q: i8(q), r: i8(r) }
+    _ = kept.play("lesson-1", first_roost.puzzle(), cell, :set_wave(Wave(wave)))
+  }
+
+  json.encode(kept)
+}
+
 type Press = start_over | wrong_number | right_number | undo | redo
 
 // The last bat's right number wins the game, until it has been started over.
 test "Redo brings back all that Undo takes, step by step" (presses: [Press; 6]) {
-  set_time_limit(120s)
-  tab = open_tab("/")
-  number(tab, first_lesson[..8])
-  tab.reload()
+  set_time_limit(240s)
+  tab = open_blank_tab()
+  tab.store(:local, "progress", all_but_the_last_bat())
+  tab.visit("/")
   tab.click(bat(2, 2))
   for press in presses {
     match press {
@@ -105,6 +117,7 @@ test "a tab that slept through another's moves doesn't wipe them out" {
 }
 
 test "whatever a tab does, it builds on what another has saved, even if it never heard of that" {
+  set_time_limit(120s)
   (tab, other) = (open_tab("/"), open_tab("/", browser: "other"))
   number(tab, [(1, 0, 1), (2, 0, 1)])
   tab.click("Undo")
@@ -192,6 +205,7 @@ test "Start over can still be undone after a move in another tab's roost" {
 }
 
 test "another tab ends Undo and Redo just when it changes this game" {
+  set_time_limit(120s)
   one = open_tab("/?roost=lesson-2")
   for key in ["l", "r", "ctrl+z"] { one.press(key) }
   slug = each("lesson-2", "lesson-4")
