@@ -75,3 +75,15 @@ test "a drag that turns into a pinch is dropped" {
   tab.finger_up()
   expect drawn(tab, 2, 0) == "1?" and tab.is_disabled("Undo")
 }
+
+test "a pinch that begins on given wings doesn't turn the bat under the other finger" {
+  set_time_limit(120s)
+  tab = open_tab("/?roost=lesson-2")
+  tab.finger_down(css(".board"), 303.1, 75.0)
+  tab.finger_move(css(".board"), 323.0, 75.0)
+  tab.finger_down(css(".board"), 86.6, 150.0, finger: 2)
+  tab.finger_move(css(".board"), 30.0, 160.0, finger: 2)
+  tab.finger_up(finger: 2)
+  tab.finger_up()
+  expect drawn(tab, 0, 2) == "1?" and tab.is_disabled("Undo")
+}
