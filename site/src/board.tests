@@ -87,3 +87,37 @@ test "a pinch that begins on given wings doesn't turn the bat under the other fi
   tab.finger_up()
   expect drawn(tab, 0, 2) == "1?" and tab.is_disabled("Undo")
 }
+
+// Somewhere that a finger can land, as a target and a point of it.
+table Spot  | target: Str | x: F64 | y: F64 {
+  free_bat  | ".board"    | 173.2  | 0.0
+  given_bat | ".board"    | 303.1  | 75.0
+  gap       | ".board"    | 129.9  | 75.0
+  title     | "h1"        | 40.0   | 10.0
+}
+
+fn land(tab: BrowserTab, spot: Spot, finger: Int) {
+  tab.finger_down(css(spot.target), spot.x, spot.y, finger: finger)
+  tab.finger_move(css(spot.target), spot.x + 20.0, spot.y, finger: finger)
+}
+
+test "two fingers never write on a bat, wherever the other is and whichever lands first" {
+  set_time_limit(240s)
+  tab = open_tab("/?roost=lesson-2")
+  for spot in Spot.all {
+    for is_first in [true, false] {
+      if is_first { land(tab, spot, 2) }
+      tab.finger_down(css(".board"), 86.6, 150.0)
+      tab.finger_move(css(".board"), 50.0, 150.0)
+      if not is_first { land(tab, spot, 2) }
+      tab.finger_up()
+      tab.finger_up(finger: 2)
+      expect (spot, is_first, tab.is_disabled("Undo")) == (spot, is_first, true)
+    }
+  }
+
+  // One finger still drags afterward.
+  land(tab, :free_bat, 1)
+  tab.finger_up()
+  expect drawn(tab, 2, 0) == "1-"
+}
