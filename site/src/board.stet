@@ -26,7 +26,6 @@ pub view Board() {
     style.max-height="{@frame.height * 1.7}px"
     role="group"
     aria-label="The roost"
-    on.pointerdown={dragging.cancel_if_pinching(event)}
   >
     for cell in @bats key cell {
       <path

@@ -1,4 +1,5 @@
 // A drag across a bat, which opens its wings along the drag's line when the pointer is let go.
+import browser
 import ./comb { Axis, Cell }
 import ./session
 import ./steering { axis_of_drag }
@@ -32,8 +33,10 @@ pub fn cancel_if_pinching(event: PointerEvent) {
   if is_second_finger(event) { cancel() }
 }
 
+// The first finger may be anywhere, and needn't be dragging, so only the browser knows of it.
 fn is_second_finger(event: PointerEvent) -> Bool {
-  @drag is some(drag) and drag.pointer != event.id
+  if @drag is some(drag) and drag.pointer != event.id { return true }
+  event.touch and browser.event_of(event.handle)?.as<browser.PointerEvent>()?.is_primary == false
 }
 
 pub fn follow(event: PointerEvent) {
