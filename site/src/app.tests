@@ -67,6 +67,12 @@ test "the largest roost and its pad fit on a phone" {
   }
 }
 
+test "the roost is still there when a laptop's window is zoomed to 400%" {
+  tab = open_tab("/?roost=nook-1")
+  tab.resize(320, 200)
+  expect tab.bounding_box(css(".board")).width >= 300.0
+}
+
 test "a whole roost is played from the pad, and flies in the order that its drawn wings allow" {
   set_time_limit(120s)
   tab = open_tab("/?roost=nook-2")
