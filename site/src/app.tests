@@ -73,6 +73,20 @@ test "the roost is still there when a laptop's window is zoomed to 400%" {
   expect tab.bounding_box(css(".board")).width >= 300.0
 }
 
+test "in a window of any shape, the roost can be read and nothing is cut off at the side" {
+  set_time_limit(240s)
+  tab = open_tab("/?roost=canopy-1")
+  for width in [320, 427, 560, 568, 667, 820, 834, 1280] {
+    for height in [200, 320, 560, 568, 1100] {
+      tab.resize(width, height)
+      bat_width = tab.bounding_boxes(css(".hollow"))[0].width
+      boxes = [css(".board"), css(".panel"), "How to play"].map(it => tab.bounding_box(it))
+      is_whole = boxes.all(box => box.x >= 0.0 and box.x + box.width <= F64(width))
+      expect (width, height, bat_width >= 20.0, is_whole) == (width, height, true, true)
+    }
+  }
+}
+
 test "a whole roost is played from the pad, and flies in the order that its drawn wings allow" {
   set_time_limit(120s)
   tab = open_tab("/?roost=nook-2")
