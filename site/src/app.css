@@ -14,7 +14,8 @@ main {
   padding: 8px 28px 20px;
 }
 
-.stage { position: sticky; top: 0; display: flex; align-items: center; height: calc(100dvh - 92px); }
+.stage { position: sticky; top: 0; display: flex; align-items: center; height: calc(100dvh - 92px); min-height: 240px; }
+.stage.lesson { min-height: 160px; }
 
 @media (max-width: 820px), (max-height: 560px) {
   header { padding: 8px 8px 0 14px; gap: 0; }
@@ -25,7 +26,7 @@ main {
 }
 
 /* The roost keeps its place and size here, however tall the panel below it becomes. */
-@media (max-width: 820px) and (orientation: portrait) {
+@media (max-width: 820px) and (orientation: portrait), (max-width: 566px) {
   main { grid-template: 1fr auto / minmax(0, 1fr); gap: 0; padding: 0; }
   .stage { position: static; height: min(96vw, max(48dvh, 100dvh - 400px)); padding: 0 4px; }
   .stage.lesson { height: min(96vw, max(34dvh, 100dvh - 460px)); }

@@ -72,6 +72,6 @@ progress::-webkit-progress-bar { background: none; }
   }
 }
 
-@media (max-width: 820px) and (orientation: portrait) {
+@media (max-width: 820px) and (orientation: portrait), (max-width: 566px) {
   .panel { border-width: 1px 0 0; border-radius: 22px 22px 0 0; }
 }
