@@ -1,6 +1,7 @@
 import random
-import ./catalog { RoostId, course, lesson_roosts, roosts_of }
+import ./catalog { Level, RoostId, course, lesson_roosts, roosts_of }
 import ./puzzle { Puzzle }
+import ./setter { set_puzzle }
 import ./sketch { read_sketch }
 
 const free = Cell { q: 0, r: 0 }
@@ -58,4 +59,15 @@ test "there's a hint whichever right facts the player has found" (seed: u32) {
   }
 
   expect game.is_solved() or hint_for(game) is some(:next(_))
+}
+
+test "there's a hint where the player's own facts make the next one take longer to find" {
+  var game = Game(set_puzzle(Level.canopy.recipe, 1343))
+  for cell, bat in copy game.puzzle.answer.bats {
+    if (cell.q, cell.r) is not ((-1, 2) | (-1, 3)) { game.play(cell, :set_wave(bat.wave)) }
+    if (cell.q, cell.r) is not ((-1, 2) | (0, 2)) { game.play(cell, :set_wings(bat.wings)) }
+  }
+
+  expect not game.is_solved()
+  expect hint_for(game) is some(:next(_))
 }
