@@ -1,8 +1,12 @@
 import random
 import ./catalog { Level, RoostId, course, lesson_roosts, roosts_of }
+import ./comb { cells_within }
+import ./grow { grow_roost }
+import ./marks { Mark }
 import ./puzzle { Puzzle }
 import ./setter { set_puzzle }
 import ./sketch { read_sketch }
+import ./solver { solve }
 
 const free = Cell { q: 0, r: 0 }
 const waiting = Cell { q: 1, r: 0 }
@@ -70,4 +74,18 @@ test "there's a hint where the player's own facts make the next one take longer 
 
   expect not game.is_solved()
   expect hint_for(game) is some(:next(_))
+}
+
+// These marks needn't make a puzzle, so boards that take long thought are common.
+test "a fact is found whenever one follows, however many rounds that takes" (seed: u32) {
+  set_time_limit(120s)
+  var rng = random.new(seed)
+  bats = grow_roost(cells_within(3), 7, edit rng).bats
+  var shown = Marks()
+  for cell, bat in bats {
+    shown[cell] = if rng.chance(0.3) { Mark { wave: bat.wave } } else { Mark {} }
+  }
+
+  stuck = solve(shown)
+  expect (easiest_deduction(stuck) is none) == (solve(stuck, depth: 1000) == stuck)
 }
