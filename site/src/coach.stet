@@ -29,7 +29,7 @@ pub fn tell_more() {
 }
 
 fn open() {
-  hint = hint_for(session.game) else return
+  hint = hint_for(session.game) else panic("an unsolved roost has no hint")
   session.select(hint.cell())
   @advice = Advice { hint, words: nudge(hint) }
 }

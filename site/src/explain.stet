@@ -51,7 +51,7 @@ fn explain_deduction(deduction: Deduction, marks: Marks) -> Explanation {
 
   var story = Explanation { lettered: [deduction.cell] }, notes = notes_from(marks)
   for inference in deduction.chain {
-    note = conclusion(notes, inference) else continue
+    note = conclusion(notes, inference) else panic("a step of the hint shows nothing new")
     story.tell(inference, notes, note)
     notes[inference.cell] = note
   }

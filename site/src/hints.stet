@@ -4,7 +4,7 @@ import ./game { Cross, Game, Move }
 import ./marks { Fact, Marks, fits }
 import ./notes { Inference, infer, notes_from }
 import ./roost { Roost }
-import ./solver { deepest, think_once }
+import ./solver { think_once }
 
 // A fact about one bat, and the inferences that lead to it from what's written.
 pub data Deduction { cell: Cell, fact: Fact, chain: List<Inference> }
@@ -85,17 +85,19 @@ fn easiest_deduction(marks: Marks) -> Deduction? {
   Deduction { cell, fact: try fact_after(marks, chain, cell), chain }
 }
 
-// Thinks until something new is known, and then picks the bat that takes the least explaining.
+// Thinks until something new is known, and then picks the bat that takes the least explaining. That
+// can take more rounds than the setter allowed, since the player's own facts change what a round
+// does.
 fn shortest_chain(marks: Marks) -> (Cell, List<Inference>)? {
   var notes = notes_from(marks), thoughts = List<Inference>()
-  for _ in 0..deepest {
-    thoughts.append(think_once(edit notes))
+  loop {
+    round = think_once(edit notes)
+    if round.is_empty() { return none }
+    thoughts.append(round)
     cells = marks.keys().filter(cell => notes[cell].mark() != marks[cell])
     chains = cells.map(cell => (cell, essentials(marks, thoughts, cell)))
     if not chains.is_empty() { return chains.min_by(((_, chain)) => chain.size) }
   }
-
-  none
 }
 
 // Leaves out each inference that this bat's new fact doesn't depend on.

@@ -6,7 +6,7 @@ import ./roost { Roost }
 
 // The most rounds of inference that one train of thought may take. Each round builds on the one
 // before, so a person has that much to keep in mind before they can write anything down.
-pub const deepest = 3
+const deepest = 3
 
 const looks: List<Look> = [Look.blockers]
   + Axis.all.flat_map(axis => [Look.waiter(axis, :left), :waiter(axis, :right)])
