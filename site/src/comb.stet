@@ -39,6 +39,8 @@ pub type Radius = i8 where it >= 0
 
 // The cells of a six-sided comb, in reading order.
 pub fn cells_within(radius: Radius) -> List<Cell> {
+  claim result.has(Cell { q: 0, r: 0 })
+
   var cells = List<Cell>()
   for r in -radius..=radius {
     for q in -radius..=radius {

@@ -8,11 +8,13 @@ data Perch { cell: Cell, wings: Axis }
 // Hangs bats one at a time until there's no room for another that would leave by the last wave.
 pub fn grow_roost(cells: [Cell], last_wave: Wave, edit rng: Rng) -> Roost {
   claim every _, bat in result.bats { bat.wave <= last_wave }
+  claim cells.is_empty() or not result.bats.is_empty()
 
   var roost = Roost(), vacant = Set.of(cells)
   while best_perch(roost, vacant, last_wave, edit rng) is some(perch) {
     invariant every cell in vacant { roost.has_room_at(cell) }
     invariant every _, bat in roost.bats { bat.wave <= last_wave }
+    invariant cells.is_empty() or not vacant.is_empty() or not roost.bats.is_empty()
     decreases vacant.size
 
     if not roost.hang(perch.cell, perch.wings) { panic("a vacant cell had no room") }
@@ -31,9 +33,22 @@ fn best_perch(roost: Roost, vacant: Set<Cell>, last_wave: Int, edit rng: Rng) ->
     vacant.has(perch.cell) and roost.wave_along(perch.cell, perch.wings) <= last_wave
   }
 
+  // It gives up only when no bat could be hung anywhere.
+  claim result is not none or every cell in vacant { is_too_late(roost, cell, last_wave) }
+
   var best: Perch? = none, best_appeal = Int.min_value()
   for cell in vacant {
-    for wings in Axis.all {
+    invariant best is not none or best_appeal == Int.min_value()
+    invariant best is not none
+      or every done in vacant { _rest.has(done) or is_too_late(roost, done, last_wave) }
+
+    spec before = best
+    for i, wings in Axis.all {
+      invariant best is not none or best_appeal == Int.min_value()
+      invariant best is not none
+        or every done in Axis.all[..i] { roost.wave_along(cell, done) > last_wave }
+      invariant best is not none or before is none
+
       if roost.wave_along(cell, wings) > last_wave { continue }
       perch = Perch { cell, wings }
       chance_appeal = appeal(perch, roost, vacant) + rng.below(10)
@@ -45,6 +60,10 @@ fn best_perch(roost: Roost, vacant: Set<Cell>, last_wave: Int, edit rng: Rng) ->
   }
 
   best
+}
+
+spec fn is_too_late(roost: Roost, cell: Cell, last_wave: Int) -> Bool {
+  every wings: Axis { roost.wave_along(cell, wings) > last_wave }
 }
 
 // The best perch leaves no gaps, and waits for another bat, which makes for long chains.

@@ -20,6 +20,7 @@ pub fn set_puzzle(recipe: Recipe, seed: Int) -> Puzzle {
   // Every seed gives a puzzle.
   claim never panics
   claim terminates
+  claim not result.clues.is_empty()
 
   // It's over by the recipe's last wave, and no bat shows both of its facts.
   claim every _, bat in result.answer.bats { bat.wave <= recipe.last_wave }
@@ -41,6 +42,7 @@ spec fn is_fair(clues: Marks, depth: Int) -> Bool {
 // The best roost is the one with the most wings to work out, and the most waves.
 fn choose_roost(recipe: Recipe, edit rng: Rng) -> Roost {
   claim every _, bat in result.bats { bat.wave <= recipe.last_wave }
+  claim not result.bats.is_empty()
 
   cells = cells_within(recipe.radius)
   roosts = List.filled_by(roosts_to_try, _ => grow_roost(cells, recipe.last_wave, edit rng))
