@@ -46,6 +46,10 @@ pub fn Game.new(take puzzle: Puzzle, saved: Sheet = Sheet {}) -> Game {
 
   claim identical(result.puzzle, old puzzle)
   claim every cross in result.sheet.crosses { saved.crosses.has(cross) }
+  claim every cross in saved.crosses {
+    result.sheet.crosses.has(cross) == is_playable(cross, result.puzzle.clues, result.sheet.marks)
+  }
+
   claim result.sheet.crosses == saved.crosses or any cross in saved.crosses {
     not is_playable(cross, result.puzzle.clues, result.sheet.marks)
   }
@@ -76,7 +80,9 @@ pub proof fn comes_back_from_its_sheet(game: Game) {
   // Nor is anything lost by not saving a game that's untouched.
   claim if game.is_untouched() { Game(game.puzzle).sheet == game.sheet }
 
-  prove every cell, clue in game.puzzle.clues { Game(game.puzzle).sheet.marks.get(cell) == clue }
+  blank = Game(game.puzzle).sheet
+  prove every cell: Cell { blank.marks.get(cell) == game.puzzle.clues.get(cell) }
+  prove blank.marks == game.puzzle.clues and blank.crosses.is_empty()
 }
 
 pub fn Game.mark(self, cell: Cell) -> Mark { @sheet.marks.get(cell) else Mark {} }

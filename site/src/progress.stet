@@ -64,6 +64,7 @@ pub fn Progress.retrace(edit self, slug: Str, puzzle: Puzzle, step: Step) -> Boo
 fn Progress.record(edit self, slug: Str, game: Game) {
   claim every solved in old @solved { @solved.has(solved) }
   claim every other, sheet in old @sheets { other == slug or @sheets.get(other) == sheet }
+  claim every other, _ in @sheets { other == slug or (old @sheets).has(other) }
 
   // The game opens again with every mark and cross.
   claim @game(slug, game.puzzle).sheet == game.sheet
