@@ -24,7 +24,7 @@ These are proved, for every roost and not just those on the list. A roost here i
 - **A move does what it says, and no more.** It changes no other bat, and setting a bat's number leaves its wings alone, and the other way round. Wings are never both chosen and ruled out, even in a saved game.
 - **A game is won just when every bat has both facts right.**
 - **Recording a game keeps its marks and crosses,** and changes no other roost's. Only a win adds a roost to the solved ones, and recording never takes one off.
-- **The red warning is never a false alarm.** If all your marks could be true, no bat is flagged, and the reason that's found for a flag is always true. A bat is always flagged if it and a neighbor aim their wings at each other, if a bat at its wingtip leaves no sooner than it does, or if its blockers have numbers and its own is wrong for them.
+- **The red warning is never a false alarm.** If all your marks could be true, no bat is flagged, and the reason that's found for a flag is always true. A bat is always flagged if it and a neighbor aim their wings at each other, if a bat at its wingtip leaves no sooner than it does, or if its blockers have numbers and its own is wrong for them. A full board is either won or has a bat flagged.
 - **A hint never gives a wrong fact or one that's already written, and never calls a right mark wrong.** While a number, wings or a cross is wrong, it points out a mistake instead. No step of its reasoning rules out the answer.
 
 The four lessons are drawn by hand, and are checked at run time, as each is opened, for one answer and for hidden wings. One that failed would panic, so a test opens them all.
@@ -34,7 +34,6 @@ The proofs stop at these, which are only tested:
 - Which cells are neighbors, and what it means for marks to fit a roost. The proofs take those from comb.stet and marks.stet. Tests compare whole roosts with a separate model that plays out the evening, which also checks just which wings are hidden.
 - That a name keeps its puzzle. Every roost on the list is pinned, and eight nights, and four of those are read back from the page.
 - That the puzzles are worth playing: crowded, of four waves or more, with no needless clue, and different each night. Every night of 2027 is tried for its waves and for repeats.
-- That a full board which is wrong shows a warning somewhere. That's tried with one bat wrong at a time.
 - That there's always a hint to give, and the words of hints and warnings. Every roost on the list, and some random nights, are played by their hints, and each sentence is read back and compared with the answer.
 - All that the page draws and does: which bats show the warning, the pad, keys, dragging, Undo, the browser's storage, addresses and the order of the flight.
 

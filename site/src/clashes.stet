@@ -1,7 +1,8 @@
 // Finds marks that break the rule. This goes only by what's written, so it gives nothing away.
 import ./comb { Cell, Side }
-import ./marks { Marks, fits }
-import ./roost { Roost }
+import ./game { Game }
+import ./marks { Marks, fits, mark_of }
+import ./roost { Bat, Roost, roost_of }
 
 pub type Clash = standoff(other: Cell) | blocked(blocker: Cell) | lingers(should_leave: Int)
 
@@ -84,6 +85,19 @@ pub fn all_clashes(marks: Marks) -> Map<Cell, Clash> {
   claim every cell: Cell { result.get(cell) == clash_at(marks, cell) }
 
   Map.of_pairs(marks.filter_map((cell, _) => (cell, try clash_at(marks, cell))))
+}
+
+// However a board is filled in, it's either won or shows a warning somewhere.
+pub proof fn full_board_is_won_or_flagged(game: Game, written: Map<Cell, Bat>) {
+  require every cell, bat in written { game.sheet.marks.get(cell) == mark_of(bat) }
+  require every cell, _ in game.sheet.marks { written.has(cell) }
+  claim game.is_solved() or any cell, _ in written { clash_at(game.sheet.marks, cell) is not none }
+
+  marks = game.sheet.marks
+  if every cell, _ in written { clash_at(marks, cell) is none } {
+    prove every cell: Cell { wave_at(marks, cell) == Int(written.get(cell)?.wave else 0) }
+    prove fits(roost_of(written), marks)
+  }
 }
 
 pub fn Clash.sentence(self) -> Text {

@@ -23,6 +23,17 @@ fn wave_in(bats: Map<Cell, Bat>, cell: Cell) -> Int {
 
 pub fn Roost.new() -> Roost { Roost { bats: Map() } }
 
+// For proofs about bats that keep the rule, however they were come by.
+pub spec fn roost_of(bats: Map<Cell, Bat>) -> Roost {
+  require every cell, bat in bats {
+    bat.wave == 1 + max(wave_in(bats, cell.left(bat.wings)), wave_in(bats, cell.right(bat.wings)))
+  }
+
+  claim identical(result.bats, bats)
+
+  Roost { bats }
+}
+
 pub fn Roost.wave_at(self, cell: Cell) -> Int { wave_in(@bats, cell) }
 
 // The wave that a bat in this cell would leave in, with its wings along this axis.
