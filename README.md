@@ -11,19 +11,27 @@ It's written in Stet, as HTML and SVG. Stet's pages are experimental, and this o
     stet prove          # proves the claims
     stet release        # writes the site to site/dist
 
+## Open questions
+
+- **Should every roost show some wings?** The brief says that some bats show their wave and others their wings. The setter drops every clue that it can, so Nook 9, Nook 19 and about one night in fifty show only numbers. Adding a clue would change what their links open.
+- **Should the list have earlier nights that were begun?** It has only tonight's. An unfinished one is still saved, but once another roost is opened, only its address leads back to it.
+- **Should Start over ask first?** It doesn't, since Undo takes it back. But after a reload or a visit to another roost, that game is gone.
+- **Should the page say when it can't read the save?** One bad value, as from an edit by hand, makes every roost show as unplayed, with no message. The old text is kept in the browser under `progress.unread`.
+
 ## The rules that it keeps
 
 These are proved, for every roost and not just those on the list. A roost here is one of at most 99 waves, and the largest on the page has 61 cells.
 
 - **A bat leaves exactly one wave after the last bat blocking it,** or in the first if nothing does. So each wave is just the bats that have room.
 - **No roost is deadlocked.** There's no group of bats in which each waits for another.
-- **Every night has a puzzle.** The setter always finishes and never panics, whatever its seed. No bat of its puzzles shows both facts, and no numbered or nightly roost takes more than nine waves.
+- **Every night has a puzzle.** The setter always finishes and never panics, whatever its seed, and its roost is never empty. No bat of its puzzles shows both facts, and no numbered or nightly roost takes more than nine waves.
 - **A puzzle has exactly one answer.** In one from the setter, either the solver finds it with no guessing, or all the wings are shown and there's only counting to do.
 - **Wings that the order of departure can't reveal are given.** If any bats could be turned, and every bat would still leave in the same wave, then those bats show their wings.
 - **Clues can't be changed,** by a move or by a saved game.
 - **A move does what it says, and no more.** It changes no other bat, and setting a bat's number leaves its wings alone, and the other way round. Wings are never both chosen and ruled out, even in a saved game.
 - **A game is won just when every bat has both facts right.**
 - **Recording a game keeps its marks and crosses,** and changes no other roost's. Only a win adds a roost to the solved ones, and recording never takes one off.
+- **A move keeps the numbers and wings that are saved on every other bat,** even if another tab wrote them. Undo and Redo change nothing unless the saved game is the one that they start from.
 - **The red warning is never a false alarm.** If all your marks could be true, no bat is flagged, and the reason that's found for a flag is always true. A bat is always flagged if it and a neighbor aim their wings at each other, if a bat at its wingtip leaves no sooner than it does, or if its blockers have numbers and its own is wrong for them. A full board is either won or has a bat flagged.
 - **A hint never gives a wrong fact or one that's already written, and never calls a right mark wrong.** While a number, wings or a cross is wrong, it points out a mistake instead. No step of its reasoning rules out the answer.
 
@@ -33,9 +41,9 @@ The proofs stop at these, which are only tested:
 
 - Which cells are neighbors, and what it means for marks to fit a roost. The proofs take those from comb.stet and marks.stet. Tests compare whole roosts with a separate model that plays out the evening, which also checks just which wings are hidden.
 - That a name keeps its puzzle. Every roost on the list is pinned, and eight nights, and four of those are read back from the page.
-- That the puzzles are worth playing: crowded, of four waves or more, with no needless clue, and different each night. Every night of 2027 is tried for its waves and for repeats.
+- That the puzzles are worth playing: crowded, of four waves or more, and different each night. Every night of 2027 is tried for its waves and for repeats. Small random puzzles are tried for a needless clue, but a few nights do have one, such as February 26, 2029.
 - That there's always a hint to give, and the words of hints and warnings. Every roost on the list, and some random nights, are played by their hints, and each sentence is read back and compared with the answer.
-- All that the page draws and does: which bats show the warning, the pad, keys, dragging, Undo, the browser's storage, addresses and the order of the flight.
+- All that the page draws and does: which bats show the warning, the pad, keys, dragging, Undo, the browser's storage, two tabs at once, the layout, addresses and the order of the flight.
 
 The colors and the motion of the flight were only checked by eye.
 
