@@ -58,6 +58,8 @@ fn revealed_cells(roost: Roost) -> List<Cell> {
 // This is a puzzle at every step, so there's no way for it to fail.
 fn choose_clues(roost: Roost, depth: Int, edit rng: Rng) -> Puzzle {
   claim every cell: Cell { result.answer.bats.get(cell) == roost.bats.get(cell) }
+  claim every _, clue in result.clues { not clue.is_complete() }
+  claim is_fair(result.clues, depth)
 
   var puzzle = Puzzle.showing_wings(roost), cells = revealed_cells(roost)
   spec answer = puzzle.answer
