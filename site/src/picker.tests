@@ -1,5 +1,5 @@
 import test_tabs { css, open_blank_tab, open_tab, wait }
-import ./player { bat, drawn, first_lesson, number }
+import ./player { bat, drawn, first_lesson, number, write_a_mark }
 
 with test_tabs
 
@@ -64,4 +64,16 @@ test "tonight goes by the date where the player is" {
 
   // The second is 25 hours ahead of the first.
   expect nights[0].starts_with("/?roost=night-") and nights[0] < nights[1]
+}
+
+// The page's clock starts on Mar 1, 2027.
+test "a night that was left unfinished is opened from the list, as it was left" {
+  tab = open_tab("/?roost=night-2027-02-27")
+  write_a_mark(tab)
+  marked = tab.name_of(css(".perch[aria-pressed=true]"))
+  tab.visit("/?roost=nook-1")
+  tab.click("Roosts")
+  tab.click("Night of Feb 27, 2027, begun")
+  expect tab.texts(css("h2")) == ["Night of Feb 27, 2027"]
+  expect tab.name_of(css(".perch[aria-pressed=true]")) == marked and tab.is_enabled("Erase")
 }

@@ -33,3 +33,8 @@ pub fn number(tab: BrowserTab, bats: [(Int, Int, Int)]) {
     tab.click("Wave {wave}")
   }
 }
+
+// Writes on the selected bat, whichever clue it shows.
+pub fn write_a_mark(tab: BrowserTab) {
+  tab.click(if tab.is_enabled("Wave 1") { "Wave 1" } else { "Level" })
+}
