@@ -1,5 +1,8 @@
+import json
 import test_tabs { css, open_blank_tab, open_tab, wait }
+import ./game { Sheet }
 import ./player { bat, drawn, first_lesson, number, write_a_mark }
+import ./progress { Progress }
 
 with test_tabs
 
@@ -76,4 +79,38 @@ test "a night that was left unfinished is opened from the list, as it was left" 
   tab.click("Night of Feb 27, 2027, begun")
   expect tab.texts(css("h2")) == ["Night of Feb 27, 2027"]
   expect tab.name_of(css(".perch[aria-pressed=true]")) == marked and tab.is_enabled("Erase")
+}
+
+// Draws roosts of every kind, with nights both from any year and from around tonight.
+type Drawn = anywhere(RoostId) | nearby(Offset)
+type Offset = Int where -2 <= it <= 2
+
+fn Drawn.id(self) -> RoostId {
+  match self {
+    :anywhere(id) => id
+    :nearby(days) => :nightly(Date.of(2027, 3, 1)?.plus_days(days) else panic("that's a date"))
+  }
+}
+
+test "every roost that's begun and never solved is on the list, once" (
+  begun: [Drawn; 6],
+  solved: [Drawn; 2],
+  is_heard: Bool,
+) {
+  set_time_limit(120s)
+  kept = Progress {
+    sheets: Map.of(begun, it => (it.id().slug(), Sheet {})),
+    solved: Set.of(solved.map(it => it.id().slug())),
+  }
+
+  // A tab that was asleep while another played hasn't heard of those games.
+  tab = open_tab("/")
+  tab.store(:local, "progress", json.encode(kept), is_heard: is_heard)
+  tab.click("Roosts")
+  unfinished = kept.sheets.keys().filter(slug => not kept.solved.has(slug))
+  for slug in unfinished {
+    expect (slug, tab.count(css("dialog a[href$='={slug}'][data-status=begun]"))) == (slug, 1)
+  }
+
+  expect tab.count(css("dialog a[data-status=begun]")) == unfinished.size
 }
