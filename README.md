@@ -14,7 +14,6 @@ It's written in Stet, as HTML and SVG. Stet's pages are experimental, and this o
 ## Open questions
 
 - **Should every roost show some wings?** The brief says that some bats show their wave and others their wings. The setter drops every clue that it can, so Nook 9, Nook 19 and about one night in fifty show only numbers. Adding a clue would change what their links open.
-- **Should the list have earlier nights that were begun?** It has only tonight's. An unfinished one is still saved, but once another roost is opened, only its address leads back to it.
 - **Should Start over ask first?** It doesn't, since Undo takes it back. But after a reload or a visit to another roost, that game is gone.
 - **Should the page say when it can't read the save?** One bad value, as from an edit by hand, makes every roost show as unplayed, with no message. The old text is kept in the browser under `progress.unread`.
 
@@ -32,6 +31,7 @@ These are proved, for every roost and not just those on the list. A roost here i
 - **A game is won just when every bat has both facts right.**
 - **Recording a game keeps its marks and crosses,** and changes no other roost's. Only a win adds a roost to the solved ones, and recording never takes one off.
 - **A move keeps the numbers and wings that are saved on every other bat,** even if another tab wrote them. Undo and Redo change nothing unless the saved game is the one that they start from.
+- **No unfinished night is left out.** The nights that are found for the list are just those, other than tonight, that are begun and have never been solved, with the latest first. Drawing them is only tested.
 - **The red warning is never a false alarm.** If all your marks could be true, no bat is flagged, and the reason that's found for a flag is always true. A bat is always flagged if it and a neighbor aim their wings at each other, if a bat at its wingtip leaves no sooner than it does, or if its blockers have numbers and its own is wrong for them. A full board is either won or has a bat flagged.
 - **A hint never gives a wrong fact or one that's already written, and never calls a right mark wrong.** While a number, wings or a cross is wrong, it points out a mistake instead. No step of its reasoning rules out the answer.
 
@@ -43,7 +43,7 @@ The proofs stop at these, which are only tested:
 - That a name keeps its puzzle. Every roost on the list is pinned, and eight nights, and four of those are read back from the page.
 - That the puzzles are worth playing: crowded, of four waves or more, and different each night. Every night of 2027 is tried for its waves and for repeats. Small random puzzles are tried for a needless clue, but a few nights do have one, such as February 26, 2029.
 - That there's always a hint to give, and the words of hints and warnings. Every roost on the list, and some random nights, are played by their hints, and each sentence is read back and compared with the answer.
-- All that the page draws and does: which bats show the warning, the pad, keys, dragging, Undo, the browser's storage, two tabs at once, the layout, addresses and the order of the flight.
+- All that the page draws and does: which bats show the warning, the list, the pad, keys, dragging, Undo, the browser's storage, two tabs at once, the layout, addresses and the order of the flight.
 
 The colors and the motion of the flight were only checked by eye.
 
@@ -53,6 +53,7 @@ The colors and the motion of the flight were only checked by eye.
 - The pad offers only as many waves as the roost takes, though no puzzle relies on knowing that.
 - A solved roost is locked until you start it over, and stays solved on the list after that. Undo can take back a Start over, and Redo is then offered even if the roost is solved.
 - Tonight's roost goes by the device's date, and a link can name any night.
+- Every roost that's begun and has never been solved can be opened from the list. Nights other than tonight, even future ones, are under **Unfinished nights**, which isn't shown if there are none.
 - Undo lasts until you reload, open another roost or change the same game in another tab.
 - A roost is made from its name each time, so a change to the setter changes what old links and saved games refer to. The pins in catalog.tests are there to catch that, so don't just update them.
 

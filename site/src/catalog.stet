@@ -39,8 +39,15 @@ pub fn RoostId.slug(self) -> Text {
   }
 }
 
+pub fn find_night(slug: Str) -> Date? {
+  // A night is found by its own name, and by no other.
+  claim every night: Date { (result == night) == (slug == RoostId.nightly(night).slug()) }
+
+  Date.parse(try slug.strip_prefix("night-"))
+}
+
 pub fn find_roost(slug: Str) -> RoostId? {
-  if slug.strip_prefix("night-") is some(date) { return :nightly(try Date.parse(date)) }
+  if find_night(slug) is some(date) { return :nightly(date) }
   course().first_where(id => id.slug() == slug)
 }
 
@@ -48,9 +55,11 @@ pub fn RoostId.title(self) -> Text {
   match self {
     :lesson(lesson) => "Lesson {Int(lesson) + 1}: {lesson.title}"
     :numbered(level, number) => "{level.title} {number}"
-    :nightly(date) => "Night of {month_names[date.month - 1]} {date.day}, {date.year}"
+    :nightly(date) => "Night of {date_title(date)}"
   }
 }
+
+pub fn date_title(date: Date) -> Text { "{month_names[date.month - 1]} {date.day}, {date.year}" }
 
 const month_names: List<Text> =
   "Jan Feb Mar Apr May Jun Jul Aug Sep Oct Nov Dec".split(' ').map(name => Text(name))

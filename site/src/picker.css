@@ -36,4 +36,12 @@ a[data-status="solved"]::before { background: #f5b556; }
 a[data-status="solved"] { color: var(--ink); }
 a[aria-current] { text-decoration: underline 2px; text-underline-offset: 3px; }
 
+/* A date needs a longer hexagon, and a thinner band to say that it's begun. */
+.dates { display: grid; grid-template-columns: repeat(auto-fill, minmax(8.5em, 1fr)); gap: 5px; font-size: 0.92rem; }
+.dates a { width: auto; white-space: nowrap; }
+.dates a::before {
+  background: linear-gradient(var(--tile-hover) 88%, #f5b556 0);
+  clip-path: polygon(12px 0, calc(100% - 12px) 0, 100% 50%, calc(100% - 12px) 100%, 12px 100%, 0 50%);
+}
+
 @media (max-width: 560px) { .shelves { grid-template-columns: 1fr; } }

@@ -2,19 +2,30 @@
 import icons { Icon }
 import time { Date }
 import ./address { link_to }
-import ./catalog { Level, RoostId, lesson_roosts, roosts_of }
+import ./catalog { Level, RoostId, date_title, lesson_roosts, roosts_of }
 import ./modal { Modal }
 import ./session
 
 fn today() -> Date { time.date(Clock.now() + 1m * Window.utc_offset_minutes()) }
 
 pub view Picker(on.close) {
-  var tonight = RoostId.nightly(today())
+  var tonight = today()
+  live unfinished = session.progress.unfinished_nights(@tonight)
+
+  task catch_up { session.catch_up() }
 
   <Modal title="Choose a roost" on.close={on.close()}>
     <div class="shelves">
       <Shelf title="Lessons" blurb="One idea at a time" ids={lesson_roosts()} on.pick={on.close()}/>
-      <Shelf title="Tonight" blurb="A new one every day" ids={[@tonight]} on.pick={on.close()}/>
+      <Shelf
+        title="Tonight"
+        blurb="A new one every day"
+        ids={[:nightly(@tonight)]}
+        on.pick={on.close()}
+      />
+      if not @unfinished.is_empty() {
+        <UnfinishedNights nights={@unfinished} on.pick={on.close()}/>
+      }
       for level in Level.all {
         <Shelf title={level.title} blurb={level.blurb} ids={roosts_of(level)} on.pick={on.close()}/>
       }
@@ -30,21 +41,40 @@ view Shelf(title: Str, blurb: Str, ids: [RoostId], on.pick) {
     <p>{blurb}</p>
     <div class="tiles">
       for id in ids key id.slug() {
-        status = session.progress.status(id.slug())
-        <a
-          href={link_to(id)}
-          data-status={status.name}
-          aria-label={if status == :unplayed { id.title() } else { "{id.title()}, {status.name}" }}
-          aria-current={if id == session.id { "page" }}
-          on.click={on.pick()}
-        >
+        <RoostLink id={id} on.pick={on.pick()}>
           match id {
             :lesson(lesson) => "{Int(lesson) + 1}"
             :numbered(_, number) => "{number}"
             :nightly(_) => <Icon name={icons.moon_star}/>
           }
-        </a>
+        </RoostLink>
       }
     </div>
   </section>
+}
+
+view UnfinishedNights(nights: [Date], on.pick) {
+  <section class="long">
+    <h3>"Unfinished nights"</h3>
+    <p>"Just as you left them"</p>
+    <div class="dates">
+      for night in nights key night.day_number() {
+        <RoostLink id={:nightly(night)} on.pick={on.pick()}>{date_title(night)}</RoostLink>
+      }
+    </div>
+  </section>
+}
+
+view RoostLink(id: RoostId, children: view(), on.pick) {
+  live status = session.progress.status(id.slug())
+
+  <a
+    href={link_to(id)}
+    data-status={@status.name}
+    aria-label={if @status == :unplayed { id.title() } else { "{id.title()}, {@status.name}" }}
+    aria-current={if id == session.id { "page" }}
+    on.click={on.pick()}
+  >
+    children()
+  </a>
 }

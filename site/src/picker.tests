@@ -1,7 +1,7 @@
 import json
-import test_tabs { css, open_blank_tab, open_tab, wait }
+import test_tabs { BrowserTab, css, open_blank_tab, open_tab, wait }
 import ./game { Sheet }
-import ./player { bat, drawn, first_lesson, number, write_a_mark }
+import ./player { bat, drawn, first_lesson, number, solve, write_a_mark }
 import ./progress { Progress }
 
 with test_tabs
@@ -113,4 +113,71 @@ test "every roost that's begun and never solved is on the list, once" (
   }
 
   expect tab.count(css("dialog a[data-status=begun]")) == unfinished.size
+}
+
+// Opens the list, reads the shelf of unfinished nights if there is one, and closes the list again.
+fn shelved_nights(tab: BrowserTab) -> List<Text>? {
+  tab.click("Roosts")
+  dates = if tab.is_visible("Unfinished nights") { tab.texts(css(".dates a")) } else { none }
+  tab.click("Close")
+  dates
+}
+
+test "the other unfinished nights are shelved below Tonight, with the latest first" {
+  set_time_limit(120s)
+  tab = open_blank_tab()
+  for date in ["2027-02-27", "2026-12-31", "2027-03-05", "2027-03-01"] {
+    tab.visit("/?roost=night-{date}")
+    write_a_mark(tab)
+  }
+
+  tab.visit("/?roost=night-2027-02-28")
+  expect shelved_nights(tab) == some(["Mar 5, 2027", "Feb 27, 2027", "Dec 31, 2026"])
+  tab.click("Roosts")
+  expect tab.texts(css("h3"))[1..4]
+    == ["Tonight 0 of 1 solved", "Unfinished nights", "Nook 0 of 24 solved"]
+  expect tab.name_of(css(".tiles a[href*=night]")) == "Night of Mar 1, 2027, begun"
+  tab.click("Close")
+  wait(24h)
+  expect shelved_nights(tab) == some(["Mar 5, 2027", "Mar 1, 2027", "Feb 27, 2027", "Dec 31, 2026"])
+}
+
+test "a night is on the shelf only while it has marks and has never been solved" {
+  set_time_limit(120s)
+  tab = open_tab("/?roost=night-2027-02-27")
+  write_a_mark(tab)
+  tab.click("Start over")
+  expect shelved_nights(tab) is none
+  tab.click("Undo")
+  expect shelved_nights(tab) == some(["Feb 27, 2027"])
+  solve(tab, "night-2027-02-27")
+  expect shelved_nights(tab) is none
+  tab.click("Start over")
+  write_a_mark(tab)
+  expect shelved_nights(tab) is none
+}
+
+test "forty unfinished nights can all be read on a phone" {
+  set_time_limit(120s)
+  first = Date.of(2026, 11, 20) else panic("that's a date")
+  nights = first.through(first.plus_days(39) else panic("that's a date"))
+  kept = Progress { sheets: Map.of(nights, night => ("night-{night}", Sheet {})) }
+  tab = open_tab("/")
+  tab.resize(375, 667)
+  tab.store(:local, "progress", json.encode(kept))
+  tab.click("Roosts")
+  dates = tab.texts(css(".dates a"))
+  expect dates.size == 40 and dates[0] == "Dec 29, 2026" and dates[39] == "Nov 20, 2026"
+  expect not tab.overflows_horizontally(css("html, dialog, .dates, .dates a"))
+  expect tab.bounding_boxes(css(".dates a")).all(box => box.x >= 0.0 and box.x + box.width <= 375.0)
+  tab.click("Night of Nov 20, 2026, begun")
+  expect tab.address() == "/?roost=night-2026-11-20"
+}
+
+test "a tab that slept while another began a night still lists it" {
+  other = open_tab("/?roost=night-2027-02-27", browser: "other")
+  write_a_mark(other)
+  tab = open_tab("/")
+  tab.store(:local, "progress", other.stored(:local, "progress"), is_heard: false)
+  expect shelved_nights(tab) == some(["Feb 27, 2027"])
 }

@@ -1,5 +1,7 @@
 // What the page tests use to play, and to read the roost back from its drawing.
 import test_tabs { BrowserTab, css }
+import ./catalog { find_roost }
+import ./labels { axis_title }
 
 pub fn bat(q: Int, r: Int) -> Text { css("#bat_{q}_{r}") }
 
@@ -37,4 +39,18 @@ pub fn number(tab: BrowserTab, bats: [(Int, Int, Int)]) {
 // Writes on the selected bat, whichever clue it shows.
 pub fn write_a_mark(tab: BrowserTab) {
   tab.click(if tab.is_enabled("Wave 1") { "Wave 1" } else { "Level" })
+}
+
+// Writes the answer on the open roost, which has this slug.
+pub fn solve(tab: BrowserTab, slug: Str) {
+  puzzle = (find_roost(slug) else panic("there's no roost called {slug}")).puzzle()
+  for cell, answer in puzzle.answer.bats {
+    tab.click(bat(cell.q, cell.r))
+    for (is_given, button) in [
+      (puzzle.clues[cell].wave is not none, "Wave {answer.wave}"),
+      (puzzle.clues[cell].wings is not none, Text(axis_title(answer.wings))),
+    ] {
+      if not is_given and tab.attribute(button, "aria-pressed") != "true" { tab.click(button) }
+    }
+  }
 }

@@ -1,5 +1,7 @@
 // What's kept in the browser between visits.
 import json { Json }
+import time { Date }
+import ./catalog { RoostId, find_night }
 import ./comb { Cell }
 import ./game { Game, Move, Sheet, comes_back_from_its_sheet }
 import ./puzzle { Puzzle }
@@ -12,6 +14,30 @@ pub type Status = unplayed | begun | solved
 
 pub fn Progress.status(self, slug: Str) -> Status {
   if @solved.has(slug) { :solved } else if @sheets.has(slug) { :begun } else { :unplayed }
+}
+
+pub fn Progress.unfinished_nights(self, tonight: Date) -> List<Date> {
+  // It has just the other nights that are begun and have never been solved.
+  claim every night: Date {
+    slug = RoostId.nightly(night).slug()
+    result.has(night) == (night != tonight and @sheets.has(slug) and not @solved.has(slug))
+  }
+
+  // The latest comes first.
+  claim every i in 1..result.size { result[i - 1].day_number() >= result[i].day_number() }
+
+  var nights = List<Date>()
+  for slug, _ in @sheets {
+    invariant every night: Date {
+      name = RoostId.nightly(night).slug()
+      nights.has(night) == (night != tonight and @status(name) == :begun and not _rest.has(name))
+    }
+
+    night = find_night(slug) else continue
+    if night != tonight and @status(slug) == :begun { nights.push(night) }
+  }
+
+  nights.sorted_by(night => -night.day_number())
 }
 
 pub fn Progress.game(self, slug: Str, take puzzle: Puzzle) -> Game {

@@ -37,6 +37,9 @@ task follow_address {
   @history.clear()
 }
 
+// A tab that was frozen, or in the back/forward cache, hasn't heard what others saved meanwhile.
+pub fn catch_up() { @saved.read_again() }
+
 pub fn select(cell: Cell) { @selected = cell }
 
 // Makes a move on the selected bat.
