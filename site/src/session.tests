@@ -234,3 +234,29 @@ test "a game that the first version of the page saved still opens" {
   tab.click("Roosts")
   expect tab.is_visible("Nook 2, solved")
 }
+
+const apology = "Your saved games couldn’t be read, so every roost starts afresh."
+
+fn is_told(tab: BrowserTab) -> Bool { tab.screen().contains(apology) }
+
+test "a save with one bad value is announced until the next move, and its text is kept" {
+  tab = open_tab("/?roost=nook-1")
+  expect not is_told(tab)
+  tab.press("1")
+  tab.visit("/?roost=nook-2")
+  tab.press("2")
+  text = tab.stored(:local, "progress") else panic("nothing was saved")
+  (nook_1, some(nook_2)) = text.cut_text("nook-2") else panic("Nook 2 wasn't saved")
+  (start, some(rest)) = nook_2.cut_text(`"wave":2`) else panic("the 2 wasn't saved")
+  damaged = "{nook_1}nook-2{start}\"wave\":0{rest}"
+  tab.store(:local, "progress", damaged, is_heard: false)
+  tab.reload()
+  expect is_told(tab)
+  wait(1m)
+  expect is_told(tab)
+  tab.click("Wave 3")
+  expect not is_told(tab)
+  tab.reload()
+  expect not is_told(tab) and tab.attribute("Wave 3", "aria-pressed") == "true"
+  expect tab.stored(:local, "progress.unread") == damaged
+}
