@@ -260,3 +260,35 @@ test "a save with one bad value is announced until the next move, and its text i
   expect not is_told(tab) and tab.attribute("Wave 3", "aria-pressed") == "true"
   expect tab.stored(:local, "progress.unread") == damaged
 }
+
+// Each way that a tab comes to read the save. In all but the first, it has slept through the
+// damage.
+type Reading = as_it_changes | reload | list | mark | hint | start_over | undo | redo
+
+fn come_upon(tab: BrowserTab, damaged: Str, reading: Reading) {
+  tab.store(:local, "progress", damaged, is_heard: reading == :as_it_changes)
+  match reading {
+    :as_it_changes => wait(1s)
+    :reload => tab.reload()
+    :list => for button in ["Roosts", "Close"] { tab.click(button) }
+    :mark => tab.press("3")
+    :hint => for _ in 0..3 { tab.press("h") }
+    :start_over => tab.click("Start over")
+    :undo => tab.press("ctrl+z")
+    :redo => tab.press("ctrl+y")
+  }
+}
+
+test "however the page comes upon an unreadable save, it says so until the next move" {
+  set_time_limit(240s)
+  tab = open_tab("/")
+  number(tab, [(1, 0, 1), (2, 0, 1)])
+  tab.click("Undo")
+  damaged = each("", `{"sheets": 7`, `{"solved":[1]}`)
+  come_upon(tab, damaged, each(Reading.all))
+  wait(1m)
+  expect tab.count(css(".toast")) == 1 and is_told(tab)
+  number(tab, [(3, 0, 2)])
+  expect not is_told(tab) and drawn(tab, 3, 0) == "2-"
+  expect tab.stored(:local, "progress.unread") == damaged
+}
