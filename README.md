@@ -15,7 +15,6 @@ It's written in Stet, as HTML and SVG. Stet's pages are experimental, and this o
 
 - **Should every roost show some wings?** The brief says that some bats show their wave and others their wings. The setter drops every clue that it can, so Nook 9, Nook 19 and about one night in fifty show only numbers. Adding a clue would change what their links open.
 - **Should Start over ask first?** It doesn't, since Undo takes it back. But after a reload or a visit to another roost, that game is gone.
-- **Should the page say when it can't read the save?** One bad value, as from an edit by hand, makes every roost show as unplayed, with no message. The old text is kept in the browser under `progress.unread`.
 
 ## The rules that it keeps
 
@@ -43,7 +42,7 @@ The proofs stop at these, which are only tested:
 - That a name keeps its puzzle. Every roost on the list is pinned, and eight nights, and four of those are read back from the page.
 - That the puzzles are worth playing: crowded, of four waves or more, and different each night. Every night of 2027 is tried for its waves and for repeats. Small random puzzles are tried for a needless clue, but a few nights do have one, such as February 26, 2029.
 - That there's always a hint to give, and the words of hints and warnings. Every roost on the list, and some random nights, are played by their hints, and each sentence is read back and compared with the answer.
-- All that the page draws and does: which bats show the warning, the list, the pad, keys, dragging, Undo, the browser's storage, two tabs at once, the layout, addresses and the order of the flight.
+- All that the page draws and does: which bats show the warning, the list, the pad, keys, dragging, Undo, the browser's storage and the message when it can't be read, two tabs at once, the layout, addresses and the order of the flight.
 
 The colors and the motion of the flight were only checked by eye.
 
@@ -54,6 +53,7 @@ The colors and the motion of the flight were only checked by eye.
 - A solved roost is locked until you start it over, and stays solved on the list after that. Undo can take back a Start over, and Redo is then offered even if the roost is solved.
 - Tonight's roost goes by the device's date, and a link can name any night.
 - Every roost that's begun and has never been solved can be opened from the list. Nights other than tonight, even future ones, are under **Unfinished nights**, which isn't shown if there are none.
+- Saved games are never dropped in silence. Whenever the page finds the save unreadable, it says so until you dismiss the message or make a move. No part of that save is rescued, and at the next move its text is put under `progress.unread`. A tab that was already open says so too, but carries on with the games that it had read.
 - Undo lasts until you reload, open another roost or change the same game in another tab.
 - A roost is made from its name each time, so a change to the setter changes what old links and saved games refer to. The pins in catalog.tests are there to catch that, so don't just update them.
 

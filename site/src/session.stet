@@ -1,6 +1,7 @@
 // The game that's on the screen, and all that the player can do to it.
 import storage
 import extra/undo { History }
+import widgets/toasts
 import ./address
 import ./clashes { all_clashes }
 import ./comb { Axis, Cell }
@@ -9,6 +10,11 @@ import ./progress { Progress, Step }
 import ./roost { Wave }
 
 live saved = storage.slot("progress", Progress {})
+live other_tabs = storage.watch("progress", on.outside_change: catch_up())
+
+// The save's text while it can't be read, so that the player is told of each such text just once.
+var unreadable_text: Text? = none
+var is_telling_of_loss = false
 
 pub var id = address.wanted_roost
 live puzzle = @id.puzzle()
@@ -37,15 +43,45 @@ task follow_address {
   @history.clear()
 }
 
+task tell_of_loss {
+  run while @is_telling_of_loss
+
+  // Unlike a plain toast, one with a button goes when its task is stopped.
+  message = "Your saved games couldn’t be read, so every roost starts afresh."
+  _ = await toasts.show_with_button(message, "OK", kind: :warning, duration: 0s)
+  @is_telling_of_loss = false
+}
+
+task check_save {
+  restart on @saved.is_unreadable
+
+  catch_up()
+}
+
 // A tab that was frozen, or in the back/forward cache, hasn't heard what others saved meanwhile.
-pub fn catch_up() { @saved.read_again() }
+pub fn catch_up() {
+  @saved.read_again()
+  text = if @saved.is_unreadable { Storage.get(:local, "progress") } else { none }
+  if text is not none and text != @unreadable_text { @is_telling_of_loss = true }
+  @unreadable_text = text
+}
+
+// A move ends the message, unless it's the move that comes upon the unreadable save.
+fn change_save<R: Owned>(make_move: pure fn(edit Progress) -> R) -> R {
+  was_telling = @is_telling_of_loss
+  catch_up()
+  before = @game.sheet
+  outcome = @saved.change(make_move)
+  if was_telling and @game.sheet != before { @is_telling_of_loss = false }
+  outcome
+}
 
 pub fn select(cell: Cell) { @selected = cell }
 
 // Makes a move on the selected bat.
 pub fn play(move: Move) {
   (slug, open, cell) = (@id.slug(), @puzzle, @selected)
-  remember(@saved.change(it => it.play(slug, open, cell, move)))
+  remember(change_save(it => it.play(slug, open, cell, move)))
 }
 
 // Choosing what a bat already shows takes it off again.
@@ -60,7 +96,7 @@ pub fn toggle_wings(axis: Axis) {
 // This doesn't ask first, since it's one more step that Undo can take back.
 pub fn start_over() {
   (slug, open) = (@id.slug(), @puzzle)
-  remember(@saved.change(it => it.start_over(slug, open)))
+  remember(change_save(it => it.start_over(slug, open)))
 }
 
 fn remember(step: Step) {
@@ -82,7 +118,7 @@ pub fn redo() {
 
 fn retrace_to(sheet: Sheet) {
   (slug, open, step) = (@id.slug(), @puzzle, Step { before: @last_sheet, after: sheet })
-  if @saved.change(it => it.retrace(slug, open, step)) {
+  if change_save(it => it.retrace(slug, open, step)) {
     @last_sheet = sheet
   } else {
     @history.clear()

@@ -292,3 +292,63 @@ test "however the page comes upon an unreadable save, it says so until the next 
   expect not is_told(tab) and drawn(tab, 3, 0) == "2-"
   expect tab.stored(:local, "progress.unread") == damaged
 }
+
+fn tab_with_unreadable_save() -> BrowserTab {
+  tab = open_blank_tab()
+  tab.store(:local, "progress", "7")
+  tab.visit("/")
+  tab
+}
+
+test "once it's dismissed, the message comes back only if the page finds a bad save again" {
+  set_time_limit(120s)
+  tab = tab_with_unreadable_save()
+  tab.click(each("OK", "Dismiss"))
+  for button in ["Roosts", "Close"] { tab.click(button) }
+  expect not is_told(tab)
+  again = each(Reading.as_it_changes, :reload, :mark)
+  come_upon(tab, "8", again)
+  expect is_told(tab)
+  tab.click("OK")
+  number(tab, [(3, 0, 2)])
+  expect not is_told(tab)
+}
+
+test "the same damage is announced again if it comes back after a move" {
+  tab = tab_with_unreadable_save()
+  number(tab, [(1, 0, 1)])
+  come_upon(tab, "7", each(Reading.as_it_changes, :mark))
+  expect is_told(tab)
+}
+
+test "a tab that's open as the save is damaged keeps the games that it had read" {
+  tab = open_tab("/")
+  number(tab, [(1, 0, 1)])
+  come_upon(tab, "7", :as_it_changes)
+  number(tab, [(2, 0, 3)])
+  tab.reload()
+  expect top_row(tab) == `1\ 3/ ?-` and not is_told(tab)
+}
+
+test "the message outlasts all that isn't a move of this tab's" {
+  tab = tab_with_unreadable_save()
+  tab.click(bat(2, 0))
+  for key in ["right", "l", "backspace", "ctrl+z", "h"] { tab.press(key) }
+  tab.click("Roosts")
+  tab.click("Nook 1")
+  number(open_tab("/?roost=lesson-1"), [(1, 0, 1)])
+  wait(1h)
+  expect is_told(tab)
+}
+
+test "a move ends the message even when nothing can be saved" {
+  tab = tab_with_unreadable_save()
+  tab.set_storage_full(true)
+  for move in [(1, 0, 1), (2, 0, 3)] {
+    number(tab, [move])
+    for button in ["Roosts", "Close"] { tab.click(button) }
+    expect not is_told(tab)
+  }
+
+  expect top_row(tab) == `1\ 3/ ?-` and tab.stored(:local, "progress") == "7"
+}
