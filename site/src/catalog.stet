@@ -87,6 +87,15 @@ fn nightly_puzzle(date: Date) -> Puzzle {
 
 // The first roost after this one that isn't solved yet, going round to the start if need be.
 pub fn next_roost(after: RoostId, solved: Set<Text>) -> RoostId? {
+  // What's offered isn't solved, and something is offered until the whole course is.
+  claim result is not some(next) or not solved.has(next.slug())
+  claim (result is none) == every id: RoostId { id is :nightly(_) or solved.has(id.slug()) }
+
+  // Nobody is sent back to the lessons while there's a numbered roost to solve.
+  claim if after is not :lesson(_) and result is some(:lesson(_)) {
+    every level: Level, number: Number { solved.has(RoostId.numbered(level, number).slug()) }
+  }
+
   all = course()
 
   // Whoever has solved a nightly roost is past the lessons.

@@ -153,3 +153,27 @@ test "a link opens the puzzle that's pinned" with test_tabs {
     expect read_sketch(drawn(tab, cell.q, cell.r)).values() == [clue]
   }
 }
+
+// The lessons have places 0 to 3 in the course, and the numbered roosts 4 to 75.
+type Place = Int where 0 <= it < 76
+
+// How far down the order of offers a place comes, after the roost at `from` or else after a night.
+fn remoteness(place: Int, from: Int?) -> Int {
+  if from is some(lesson) and lesson < 4 { return (place - lesson - 1).floor_mod(76) }
+  if place < 4 { 72 + place } else { (place - (from else 75) - 1).floor_mod(72) }
+}
+
+test "after any roost, the nearest one that's left is offered" (
+  left: List<Place>,
+  lessons: [Bool; 4],
+) {
+  set_time_limit(120s)
+  all = course()
+  unsolved = left + [0, 1, 2, 3].filter(place => lessons[place]).map(place => Place(place))
+  solved =
+    Set.of(all.filter(id => not unsolved.any(place => all[place] == id)).map(id => id.slug()))
+  for after in all + [roost("night-2027-01-08")] {
+    nearest = unsolved.min_by(place => remoteness(place, all.find(after)))
+    expect (after, next_roost(after, solved)) == (after, nearest.map(place => all[place]))
+  }
+}
