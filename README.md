@@ -31,6 +31,7 @@ These are proved, for every roost and not just those on the list. A roost here i
 - **Recording a game keeps its marks and crosses,** and changes no other roost's. Only a win adds a roost to the solved ones, and recording never takes one off.
 - **A move keeps the numbers and wings that are saved on every other bat,** even if another tab wrote them. Undo and Redo change nothing unless the saved game is the one that they start from.
 - **No unfinished night is left out.** The nights that are found for the list are just those, other than tonight, that are begun and have never been solved, with the latest first. Drawing them is only tested.
+- **The roost that's offered next is unsolved,** and there's one until the lessons and the numbered roosts are all solved. After a numbered roost or a night, it's a lesson only if all 72 are solved. Which of those left comes first is only tested.
 - **The red warning is never a false alarm.** If all your marks could be true, no bat is flagged, and the reason that's found for a flag is always true. A bat is always flagged if it and a neighbor aim their wings at each other, if a bat at its wingtip leaves no sooner than it does, or if its blockers have numbers and its own is wrong for them. A full board is either won or has a bat flagged.
 - **A hint never gives a wrong fact or one that's already written, and never calls a right mark wrong.** While a number, wings or a cross is wrong, it points out a mistake instead. No step of its reasoning rules out the answer.
 
@@ -51,6 +52,7 @@ The colors and the motion of the flight were only checked by eye.
 - Gaps in the comb and the sky around it count as empty. A bat shows at most one clue, and many show none.
 - The pad offers only as many waves as the roost takes, though no puzzle relies on knowing that.
 - A solved roost is locked until you start it over, and stays solved on the list after that. Undo can take back a Start over, and Redo is then offered even if the roost is solved.
+- A solved numbered roost leads on to the next unsolved numbered one, going round from Canopy 24 to Nook 1, and a night to the first. Once all 72 are solved, both lead to the first unsolved lesson. A lesson leads to the next unsolved roost of either kind.
 - Tonight's roost goes by the device's date, and a link can name any night.
 - Every roost that's begun and has never been solved can be opened from the list. Nights other than tonight, even future ones, are under **Unfinished nights**, which isn't shown if there are none.
 - Saved games are never dropped in silence. Whenever the page finds the save unreadable, it says so until you dismiss the message or make a move. No part of that save is rescued, and at the next move its text is put under `progress.unread`. A tab that was already open says so too, but carries on with the games that it had read.

@@ -25,10 +25,14 @@ pub fn roosts_of(level: Level) -> List<RoostId> {
   List.filled_by(roosts_per_level, i => RoostId.numbered(level, Number(i + 1)))
 }
 
-// Every roost but the nightly ones, from the easiest to the hardest.
-pub fn course() -> List<RoostId> {
-  lesson_roosts() + Level.all.flat_map(level => roosts_of(level))
+fn numbered_roosts() -> List<RoostId> {
+  claim every id: RoostId { result.has(id) == (id is :numbered(_, _)) }
+
+  Level.all.flat_map(level => roosts_of(level))
 }
+
+// Every roost but the nightly ones, from the easiest to the hardest.
+pub fn course() -> List<RoostId> { lesson_roosts() + numbered_roosts() }
 
 // This goes in the page's address, and in the key that a game is saved under.
 pub fn RoostId.slug(self) -> Text {
@@ -85,7 +89,7 @@ fn nightly_puzzle(date: Date) -> Puzzle {
   set_puzzle(Level.bough.recipe, 1_000_000 + date.day_number())
 }
 
-// The first roost after this one that isn't solved yet, going round to the start if need be.
+// The roost to offer once this one is solved.
 pub fn next_roost(after: RoostId, solved: Set<Text>) -> RoostId? {
   // What's offered isn't solved, and something is offered until the whole course is.
   claim result is not some(next) or not solved.has(next.slug())
@@ -96,9 +100,20 @@ pub fn next_roost(after: RoostId, solved: Set<Text>) -> RoostId? {
     every level: Level, number: Number { solved.has(RoostId.numbered(level, number).slug()) }
   }
 
-  all = course()
+  // Whoever has solved a numbered or a nightly roost is past the lessons, so those come last.
+  order = if after is :lesson(_) {
+    going_round(course(), after)
+  } else {
+    going_round(numbered_roosts(), after) + lesson_roosts()
+  }
 
-  // Whoever has solved a nightly roost is past the lessons.
-  start = if all.find(after) is some(at) { at + 1 } else { Lesson.all.size }
-  (all[start..] + all[..start]).first_where(id => not solved.has(id.slug()))
+  order.first_where(id => not solved.has(id.slug()))
+}
+
+// The same roosts, beginning just after this one if it's among them.
+fn going_round(ids: [RoostId], after: RoostId) -> List<RoostId> {
+  claim every id: RoostId { result.has(id) == ids.has(id) }
+
+  start = if ids.find(after) is some(at) { at + 1 } else { 0 }
+  ids[start..] + ids[..start]
 }

@@ -67,7 +67,7 @@ test "every night of a year is sound, and has a puzzle of its own" {
 test "the next roost is the next one that isn't solved" {
   expect next_roost(roost("lesson-4"), Set()) == roost("nook-1")
   expect next_roost(roost("nook-1"), Set.of([Text("nook-2")])) == roost("nook-3")
-  expect next_roost(roost("canopy-24"), Set.of([Text("lesson-1")])) == roost("lesson-2")
+  expect next_roost(roost("canopy-24"), Set.of([Text("lesson-1")])) == roost("nook-1")
   expect next_roost(roost("night-2027-01-08"), Set()) == roost("nook-1")
   expect next_roost(roost("nook-1"), Set.of(course().map(id => id.slug()))) is none
 }

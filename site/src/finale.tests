@@ -1,5 +1,10 @@
-import test_tabs { css, open_tab }
+import json
+import test_tabs { css, open_blank_tab, open_tab }
+import ./catalog { course, find_roost }
+import ./game { Sheet }
+import ./marks { mark_of }
 import ./player { solve }
+import ./progress { Progress }
 
 with test_tabs
 
@@ -8,4 +13,31 @@ test "the hardest roost doesn't lead to the first lesson" {
   tab = open_tab("/?roost=canopy-24")
   solve(tab, "canopy-24")
   expect tab.texts(css(".finale a")) == ["On to Nook 1"]
+}
+
+// What a roost's finale offers when that roost and these others are solved.
+fn offer_after(slug: Str, others: List<Text>) -> Text {
+  bats = (find_roost(slug) else panic("there's no roost called {slug}")).puzzle().answer.bats
+  won = Sheet { marks: Map.of(bats.keys(), cell => (cell, mark_of(bats[cell]))) }
+  var kept = Progress { solved: Set.of(others) }
+  kept.sheets[slug] = won
+  kept.solved.add(slug)
+  tab = open_blank_tab()
+  tab.store(:local, "progress", json.encode(kept))
+  tab.visit("/?roost={slug}")
+  tab.texts(css(".finale > .tip + *")).join("")
+}
+
+test "a numbered roost leads round to the next unsolved one, and a lesson to the next lesson" {
+  set_time_limit(120s)
+  expect offer_after("canopy-24", ["nook-1", "nook-2"]) == "On to Nook 3"
+  expect offer_after("lesson-2", []) == "On to Lesson 3: Think backward"
+}
+
+test "a lesson is offered once all the numbered roosts are solved, and then nothing is" {
+  set_time_limit(120s)
+  slug = each("bough-5", "night-2027-02-27")
+  all = course().map(id => id.slug())
+  expect offer_after(slug, all[..1] + all[4..]) == "On to Lesson 2: Find the wings"
+  expect offer_after(slug, all) == "That’s every roost on the list. There’s a new one each night."
 }
