@@ -14,7 +14,7 @@ main {
   padding: 8px 28px 20px;
 }
 
-.stage { position: sticky; top: 0; display: flex; align-items: center; height: calc(100dvh - 92px); min-height: 240px; }
+.stage { position: sticky; top: 0; display: grid; grid-template: 100% / 100%; align-items: center; height: calc(100dvh - 92px); min-height: 240px; }
 .stage.lesson { min-height: 160px; }
 
 @media (max-width: 820px), (max-height: 560px) {

@@ -1,4 +1,9 @@
-.board { display: block; width: 100%; height: 100%; overflow: visible; touch-action: pinch-zoom; user-select: none; -webkit-user-select: none; }
+.layer, .below-header { position: relative; grid-area: 1 / 1; width: 100%; height: 100%; overflow: visible; }
+
+/* On a phone the stage begins right at the foot of the title, so this leaves a little space. */
+.below-header { display: grid; grid-template: 100% / 100%; align-items: center; clip-path: inset(2px -100vw -100vh); }
+
+.board { touch-action: pinch-zoom; user-select: none; -webkit-user-select: none; }
 .hollow { fill: var(--ink); fill-opacity: 0.92; transition: fill 0.3s, fill-opacity 1s; }
 .hollow[data-wave] { fill: color-mix(in oklab, oklch(from var(--wave) 0.4 0.12 h) 45%, var(--ink)); }
 .hollow.vacated { fill: var(--wave); fill-opacity: 0.1; transition-delay: 0.6s; }

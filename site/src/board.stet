@@ -8,7 +8,7 @@ import ./dusk
 import ./explain { Explanation }
 import ./flight { Flight }
 import ./labels { describe_bat }
-import ./layout { frame_around, gaps, hexagon, place }
+import ./layout { Frame, frame_around, gaps, hexagon, place }
 import ./marks { Mark }
 import ./session
 
@@ -20,13 +20,7 @@ pub view Board() {
   live cells = @bats + gaps(@clues)
   live frame = frame_around(@cells)
 
-  <svg
-    class="board"
-    viewBox={@frame.view_box()}
-    style.max-height="{@frame.height * 1.7}px"
-    role="group"
-    aria-label="The roost"
-  >
+  <Layer frame={@frame} aria-hidden="true">
     for cell in @bats key cell {
       <path
         class="hollow"
@@ -38,24 +32,38 @@ pub view Board() {
       />
     }
     <Branches cells={@cells}/>
+  </Layer>
+  <div class="below-header">
+    <Layer frame={@frame} aria-hidden="true">
+      if not session.is_solved { <Wingtips cell={session.selected}/> }
+    </Layer>
+  </div>
+  <Layer frame={@frame} class="board" role="group" aria-label="The roost">
     if session.is_solved {
       <Flight/>
     } else {
-      <Selection cell={session.selected}/>
+      <path class="selection" d={hexagon} transform={place(session.selected)}/>
       for cell in @bats key cell { <Perch cell={cell}/> }
       if coach.words is some(words) { <HintMarks words={words}/> }
     }
+  </Layer>
+}
+
+// The picture is in layers so that the wingtips can stop at the header, while the vines and the
+// flying bats go on past it.
+view Layer(frame: Frame, children: view(), ...svg) {
+  <svg class="layer" viewBox={frame.view_box()} style.max-height="{frame.height * 1.7}px" ...>
+    children()
   </svg>
 }
 
-// This outlines the selected bat, and the two cells that its wings need.
-view Selection(cell: Cell) {
+// This outlines the two cells that a bat's wings need.
+view Wingtips(cell: Cell) {
   if session.game.mark(cell).wings is some(axis) {
     for tip in cell.span(axis) key tip {
       <path class="wingtip" d={hexagon} transform="{place(tip)} scale(0.84)"/>
     }
   }
-  <path class="selection" d={hexagon} transform={place(cell)}/>
 }
 
 view HintMarks(words: Explanation) {

@@ -131,6 +131,9 @@ export async function withPage(steps) {
   const profile = mkdtempSync(join(tmpdir(), "roost-"));
   const flags = ["--headless", "--remote-debugging-pipe", "--hide-scrollbars", `--user-data-dir=${profile}`];
 
+  // Repainting only part of a tile can shift the shade of a curve's edge by 1.
+  flags.push("--disable-partial-raster");
+
   // This goes by the same setting as Stet's own page tests.
   if (process.env.STET_NO_BROWSER_SANDBOX == "1") flags.push("--no-sandbox");
   const browser = spawn(process.env.CHROME_PATH ?? "chromium", flags, {
