@@ -1,7 +1,7 @@
 #!/usr/bin/env node
 // The dashed outlines at the selected bat's wingtips keep clear of the header, and can be seen.
 import assert from "node:assert/strict";
-import { withPage } from "./support/page.mjs";
+import { overlap, withPage } from "./support/page.mjs";
 
 // The tint inside an outline changes a color by less than this, and a dash by more.
 const dash = 20;
@@ -35,8 +35,6 @@ async function spreadOutermost(page, [across, down], axis) {
     if (button.ariaPressed != "true") button.click();
   }, axis);
 }
-
-const overlap = (a, b) => a.left < b.right && b.left < a.right && a.top < b.bottom && b.top < a.bottom;
 
 async function checkWingtips(page, where) {
   await page.freeze(1000);

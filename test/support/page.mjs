@@ -54,6 +54,8 @@ function readPng(png) {
   return (x, y) => [0, 1, 2].map((i) => bytes[Math.floor(y) * stride + 1 + Math.floor(x) * channels + i]);
 }
 
+export const overlap = (a, b) => a.left < b.right && b.left < a.right && a.top < b.bottom && b.top < a.bottom;
+
 class Page {
   constructor(send, origin) { Object.assign(this, { send, origin }); }
 
@@ -75,8 +77,10 @@ class Page {
     }, selector);
   }
 
+  // This is a first visit, with nothing saved.
   async open(address, width, height) {
     await this.resize(width, height);
+    await this.send("Storage.clearDataForOrigin", { origin: this.origin, storageTypes: "local_storage" });
     await this.send("Page.navigate", { url: this.origin + address });
     await this.waitFor(".board");
   }
