@@ -44,9 +44,9 @@ The proofs stop at these, which are only tested:
 - That the puzzles are worth playing: crowded, of four waves or more, and different each night. Every night of 2027 is tried for its waves and for repeats. Small random puzzles are tried for a needless clue, but a few nights do have one, such as February 26, 2029.
 - That there's always a hint to give, and the words of hints and warnings. Every roost on the list, and some random nights, are played by their hints, and each sentence is read back and compared with the answer.
 - All that the page draws and does: which bats show the warning, the list, the pad, keys, dragging, Undo, the browser's storage and the message when it can't be read, two tabs at once, the layout, addresses and the order of the flight.
-- That the wingtips keep clear of the header. A script in test/ looks at Chromium's pixels, for three roosts in five windows.
+- That the wingtips keep clear of the header, and that no scenery shows behind a bat. The scripts in test/ look at Chromium's pixels, for a few roosts and windows.
 
-The colors and the motion of the flight were only checked by eye.
+Otherwise, the colors and the motion of the flight were only checked by eye.
 
 ## Choices that the brief left open
 
@@ -58,6 +58,7 @@ The colors and the motion of the flight were only checked by eye.
 - Every roost that's begun and has never been solved can be opened from the list. Nights other than tonight, even future ones, are under **Unfinished nights**, which isn't shown if there are none.
 - Saved games are never dropped in silence. Whenever the page finds the save unreadable, it says so until you dismiss the message or make a move. No part of that save is rescued, and at the next move its text is put under `progress.unread`. A tab that was already open says so too, but carries on with the games that it had read.
 - A wingtip's dashed outline never crosses the title or its buttons. It's cut short below them, so that the roost can be as large as the window allows.
+- The scenery never shows through a cell while a bat is in it. It does through a gap, and once the bat has flown.
 - Undo lasts until you reload, open another roost or change the same game in another tab.
 - A roost is made from its name each time, so a change to the setter changes what old links and saved games refer to. The pins in catalog.tests are there to catch that, so don't just update them.
 

@@ -28,7 +28,8 @@ async function countSeeThrough(page, where) {
     return [cell, bat].map((it) => it.getBoundingClientRect().toJSON());
   }));
 
-  const seeThrough = cells.filter(([cell]) => shownIn(inside(cell)).length > 0);
+  // With the sky hidden, Chromium may round a wingtip's tint the other way, which changes it by 1.
+  const seeThrough = cells.filter(([cell]) => shownIn(inside(cell), 1).length > 0);
   assert(!seeThrough.some(([cell, bat]) => overlap(cell, bat)), `${where}: the scenery shows behind a bat`);
   return seeThrough.length;
 }
@@ -64,9 +65,14 @@ async function checkFlight(page) {
   await write(page, firstLesson);
   await page.click(".tally button");
   await page.waitFor(".flown");
+  const [cell] = await page.boxes(".vacated");
   for (let time = 0; time < 3000; time += 150) {
     await page.freeze(time);
     await countSeeThrough(page, `${time} ms into the first wave`);
+
+    // On its way to clear, a cell is never more vivid than its wave's pale yellow.
+    const color = (await page.picture())(cell.x + 0.3 * cell.width, cell.y + 0.78 * cell.height);
+    assert(Math.max(...color) - Math.min(...color) < 130, `a cell flashes ${color} at ${time} ms`);
   }
 
   await page.freeze(5000);

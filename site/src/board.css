@@ -4,10 +4,15 @@
 .below-header { display: grid; grid-template: 100% / 100%; align-items: center; clip-path: inset(2px -100vw -100vh); }
 
 .board { touch-action: pinch-zoom; user-select: none; -webkit-user-select: none; }
-.hollow { fill: var(--ink); fill-opacity: 0.92; transition: fill 0.3s, fill-opacity 1s; }
+.hollow { fill: var(--ink); transition: fill 0.3s; }
 .hollow[data-wave] { fill: color-mix(in oklab, oklch(from var(--wave) 0.4 0.12 h) 45%, var(--ink)); }
-.hollow.vacated { fill: var(--wave); fill-opacity: 0.1; transition-delay: 0.6s; }
 .hollow.clashing { fill: #7c1f35; }
+
+/* A cell clears once its bat is out of it. Unlike a transition, this ends as soon as the bat is back. */
+.hollow.vacated { --glow: oklab(from var(--wave) l a b); animation: clear 1s 1.4s forwards; }
+
+/* The glow is in oklab, as the cell's color is, because Chromium flashes red on the way to a plain one. */
+@keyframes clear { 30% { fill: var(--glow); } to { fill: var(--glow); fill-opacity: 0.1; } }
 
 .perch { cursor: pointer; outline: none; -webkit-tap-highlight-color: transparent; }
 .target { fill: transparent; }

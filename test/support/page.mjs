@@ -135,8 +135,8 @@ export async function withPage(steps) {
   const profile = mkdtempSync(join(tmpdir(), "roost-"));
   const flags = ["--headless", "--remote-debugging-pipe", "--hide-scrollbars", `--user-data-dir=${profile}`];
 
-  // Repainting only part of a tile can shift the shade of a curve's edge by 1.
-  flags.push("--disable-partial-raster");
+  // With these, two pictures of a frozen page are the same to the last bit.
+  flags.push("--disable-partial-raster", "--disable-threaded-animation");
 
   // This goes by the same setting as Stet's own page tests.
   if (process.env.STET_NO_BROWSER_SANDBOX == "1") flags.push("--no-sandbox");
@@ -154,7 +154,8 @@ export async function withPage(steps) {
     const done = steps(new Page((method, params) => send(method, params, sessionId), origin));
     await Promise.race([done, closed.then(() => { throw Error("Chromium ended early"); })]);
   } finally {
-    browser.kill();
+    // Unlike a signal, this has Chromium finish with its profile before it ends.
+    send("Browser.close");
     await closed;
     server.close();
     rmSync(profile, { recursive: true, maxRetries: 5 });
