@@ -11,11 +11,6 @@ It's written in Stet, as HTML and SVG. Stet's pages are experimental, and this o
     stet prove          # proves the claims
     stet release        # writes the site to site/dist
 
-## Open questions
-
-- **Should every roost show some wings?** The brief says that some bats show their wave and others their wings. The setter drops every clue that it can, so Nook 9, Nook 19 and about one night in fifty show only numbers. Adding a clue would change what their links open.
-- **Should Start over ask first?** It doesn't, since Undo takes it back. But after a reload or a visit to another roost, that game is gone.
-
 ## The rules that it keeps
 
 These are proved, for every roost and not just those on the list. A roost here is one of at most 99 waves, and the largest on the page has 61 cells.
@@ -51,7 +46,9 @@ Otherwise, the colors and the motion of the flight were only checked by eye.
 ## Choices that the brief left open
 
 - Gaps in the comb and the sky around it count as empty. A bat shows at most one clue, and many show none.
+- A roost may show only numbers, as Nook 9, Nook 19 and about one night in fifty do. Adding a clue would change what their links and saved games open.
 - The pad offers only as many waves as the roost takes, though no puzzle relies on knowing that.
+- Start over doesn't ask first, since Undo takes it back.
 - A solved roost is locked until you start it over, and stays solved on the list after that. Undo can take back a Start over, and Redo is then offered even if the roost is solved.
 - A solved numbered roost leads on to the next unsolved numbered one, going round from Canopy 24 to Nook 1, and a night to the first. Once all 72 are solved, both lead to the first unsolved lesson. A lesson leads to the next unsolved roost of either kind.
 - Tonight's roost goes by the device's date, and a link can name any night.
