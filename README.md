@@ -53,7 +53,7 @@ Otherwise, the colors and the motion of the flight were only checked by eye.
 - A solved numbered roost leads on to the next unsolved numbered one, going round from Canopy 24 to Nook 1, and a night to the first. Once all 72 are solved, both lead to the first unsolved lesson. A lesson leads to the next unsolved roost of either kind.
 - Tonight's roost goes by the device's date, and a link can name any night.
 - Every roost that's begun and has never been solved can be opened from the list. Nights other than tonight, even future ones, are under **Unfinished nights**, which isn't shown if there are none.
-- Saved games are never dropped in silence. Whenever the page finds the save unreadable, it says so until you dismiss the message or make a move. No part of that save is rescued, and at the next move its text is put under `progress.unread`. A tab that was already open says so too, but carries on with the games that it had read.
+- Whenever the page finds the save unreadable, it says so until you dismiss the message or make a move. No part of that save is rescued, and at the next move its text is put under `progress.unread`. A tab that was already open says so too, but carries on with the games that it had read. A field with an unknown name doesn't make a save unreadable, and is skipped.
 - A wingtip's dashed outline never crosses the title or its buttons. It's cut short below them, so that the roost can be as large as the window allows.
 - The scenery never shows through a cell while a bat is in it. It does through a gap, and once the bat has flown.
 - Undo lasts until you reload, open another roost or change the same game in another tab.
@@ -71,4 +71,4 @@ Otherwise, the colors and the motion of the flight were only checked by eye.
 | The picture | board, bat, branches, flight, sky, layout |
 | Around it | app, panel, pad, finale, picker, help, modal, labels |
 
-The page uses Stet's look, dialog, toasts, shortcuts, icons and undo. It leaves out extra/zoomable, since a drag there pans and here it opens wings, and the largest roost fits a phone. It leaves out tabs, since the whole list of roosts fits in one dialog, and tooltips, since the controls have their names on them.
+The page uses Stet's look, dialog, toasts, shortcuts, icons and undo. It leaves out extra/zoomable, since a drag there pans and here it opens wings, and the largest roost fits a phone. It leaves out tabs, since the whole list of roosts is in one dialog, and tooltips, since the controls have their names on them.

@@ -10,6 +10,8 @@ import ./progress { Progress, Step }
 import ./roost { Wave }
 
 live saved = storage.slot("progress", Progress {})
+
+// The slot's own on.outside_change doesn't run for text that it can't read.
 live other_tabs = storage.watch("progress", on.outside_change: catch_up())
 
 // The save's text while it can't be read, so that the player is told of each such text just once.
