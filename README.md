@@ -11,6 +11,15 @@ It's written in Stet, as HTML and SVG. Stet's pages are experimental, and this o
     stet prove          # proves the claims
     stet release        # writes the site to site/dist
 
+## Notes
+
+Until you know a bat's wave, you can note its limits. **Not before** or **By** makes your next number a lower or an upper limit, and the bat shows "3+", "≤5" or "3–5".
+
+- Noting a limit that the bat already has takes it off, and Not before 1 only takes off the lower limit. If a new limit crosses the other, the other goes. If they meet, or for By 1, that number is written instead.
+- Writing a number removes the note, and noting a limit removes your number. A note is saved, undone and erased like any other move.
+- The red warning counts notes. A number is both of a bat's limits, and an empty cell counts as 0.
+- A hint starts from your notes and crosses, and has no step that they already say. A note that excludes the bat's real wave is a mistake, and Take it off removes only the wrong limit.
+
 ## The rules that it keeps
 
 These are proved, for every roost and not just those on the list. A roost here is one of at most 99 waves, and the largest on the page has 61 cells.
@@ -48,6 +57,10 @@ Otherwise, the colors and the motion of the flight were only checked by eye.
 - Gaps in the comb and the sky around it count as empty. A bat shows at most one clue, and many show none.
 - A roost may show only numbers, as Nook 9, Nook 19 and about one night in fifty do. Adding a clue would change what their links and saved games open.
 - The pad offers only as many waves as the roost takes, though no puzzle relies on knowing that.
+- Not before or By stays pressed through anything but a number from the pad or the keys, either button, or a change of bat or roost. So it outlasts wings, Undo and Erase, and a hint about the same bat, which still fills in a number and not a limit.
+- A number isn't a limit to take off. On a bat that you've numbered 3, By 3 leaves "≤3", and Not before 1 changes nothing.
+- A saved note is dropped whole if it couldn't have been played: if it's on an empty cell or beside a number, if its limits meet or cross, or if either isn't a wave on that roost's pad.
+- A bat with two ways ruled out and no wings is hinted at before any other new fact, since it takes the least explaining.
 - Start over doesn't ask first, since Undo takes it back.
 - A solved roost is locked until you start it over, and stays solved on the list after that. Undo can take back a Start over, and Redo is then offered even if the roost is solved.
 - A solved numbered roost leads on to the next unsolved numbered one, going round from Canopy 24 to Nook 1, and a night to the first. Once all 72 are solved, both lead to the first unsolved lesson. A lesson leads to the next unsolved roost of either kind.
