@@ -1,4 +1,6 @@
+import codec
 import random
+import sha256
 import time { Date }
 import ./catalog { RoostId, course }
 import ./game { Game }
@@ -84,6 +86,23 @@ test "so is every hint on any night, whichever right facts came first" (date: Da
   }
 
   expect_true_hints(game)
+}
+
+// The pin was taken before hints knew of notes or crosses.
+test "with no notes or crosses, every hint of the course keeps its bats and its words" {
+  set_time_limit(300s)
+  var transcript = ""
+  for id in course() {
+    var game = Game(id.puzzle())
+    while hint_for(game) is some(:next(deduction)) {
+      told = explain(:next(deduction), game.sheet.marks)
+      for cell in told.lettered { transcript.add("{cell.q},{cell.r} ") }
+      transcript.add(told.sentences.join(" "))
+      game.play(deduction.cell, move_for(deduction.fact))
+    }
+  }
+
+  expect codec.hex(sha256.sha256(transcript)[..8]) == "488cd281f1a5ffd1"
 }
 
 test "a hint's first words say which fact to look for, and a mistake is named for what it is" {
