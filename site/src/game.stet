@@ -1,6 +1,7 @@
 // A puzzle that's being played.
 import json { Json }
 import ./comb { Axis, Cell }
+import ./limits { Bound, Limits }
 import ./marks { Mark, Marks, are_complete, fits, mark_of }
 import ./puzzle { Puzzle }
 import ./roost { Roost, Wave }
@@ -10,10 +11,20 @@ pub data Cross { cell: Cell, axis: Axis }
 pub Cross is Json
 
 // What the player has done to a puzzle. This is what's saved, and what Undo brings back.
-pub data Sheet { marks: Marks = Map(), crosses: List<Cross> = [] }
+pub data Sheet {
+  marks: Marks = Map(),
+  crosses: List<Cross> = [],
+  limits: Map<Cell, Limits> = Map(),
+}
+
 pub Sheet is Json
 
-pub type Move = set_wave(Wave?) | set_wings(Axis?) | toggle_cross(Axis) | erase
+pub type Move =
+  | set_wave(Wave?)
+  | set_limit(Bound, Wave?)
+  | set_wings(Axis?)
+  | toggle_cross(Axis)
+  | erase
 
 pub type Game { pub readonly puzzle: Puzzle, pub readonly sheet: Sheet }
   // Every bat shows its clue, whatever is played or loaded, and nothing is written in an empty
@@ -24,10 +35,21 @@ pub type Game { pub readonly puzzle: Puzzle, pub readonly sheet: Sheet }
   claim every cell, _ in @sheet.marks { @puzzle.clues.has(cell) }
   // Wings are never both chosen and crossed out, and a bat whose wings are given has no crosses.
   claim every cross in @sheet.crosses { is_playable(cross, @puzzle.clues, @sheet.marks) }
+  // A note's upper limit is above its lower one, and no bat has both a note and a number.
+  claim every cell, limits in @sheet.limits { is_notable(limits, cell, @puzzle, @sheet.marks) }
 
 spec fn is_playable(cross: Cross, clues: Marks, marks: Marks) -> Bool {
   clue = clues.get(cross.cell) else return false
   clue.wings is none and marks.get(cross.cell)?.wings != cross.axis
+}
+
+spec fn is_notable(limits: Limits, cell: Cell, puzzle: Puzzle, marks: Marks) -> Bool {
+  mark = marks.get(cell) else return false
+  last = puzzle.answer.wave_count()
+  mark.wave is none and match limits.upper {
+    some(upper) => 1 <= limits.lower < upper <= last
+    none => 1 < limits.lower <= last
+  }
 }
 
 // The player's mark, with the clue written over it.
@@ -54,6 +76,11 @@ pub fn Game.new(take puzzle: Puzzle, saved: Sheet = Sheet {}) -> Game {
     not is_playable(cross, result.puzzle.clues, result.sheet.marks)
   }
 
+  claim every cell, limits in result.sheet.limits { saved.limits.get(cell) == limits }
+  claim every cell, limits in saved.limits {
+    result.sheet.limits.has(cell) == is_notable(limits, cell, result.puzzle, result.sheet.marks)
+  }
+
   var marks = Marks()
   for cell, clue in puzzle.clues {
     invariant every done, _ in marks { puzzle.clues.has(done) }
@@ -70,10 +97,15 @@ pub fn Game.new(take puzzle: Puzzle, saved: Sheet = Sheet {}) -> Game {
       and marks.get(cross.cell)?.wings != cross.axis
   })
 
-  Game { puzzle, sheet: Sheet { marks, crosses } }
+  wave_count = puzzle.answer.wave_count()
+  limits = saved.limits.filter((cell, noted) => {
+    marks.get(cell) is some(mark) and mark.wave is none and noted.can_be_noted(wave_count)
+  })
+
+  Game { puzzle, sheet: Sheet { marks, crosses, limits } }
 }
 
-// The page makes its game anew from the sheet after every move, which loses no mark or cross.
+// The page makes its game anew from the sheet after every move, which loses nothing written.
 pub proof fn comes_back_from_its_sheet(game: Game) {
   claim Game(game.puzzle, saved: game.sheet).sheet == game.sheet
 
@@ -89,6 +121,8 @@ pub fn Game.mark(self, cell: Cell) -> Mark { @sheet.marks.get(cell) else Mark {}
 
 pub fn Game.clue(self, cell: Cell) -> Mark { @puzzle.clues.get(cell) else Mark {} }
 
+pub fn Game.limits(self, cell: Cell) -> Limits { @sheet.limits.get(cell) else Limits {} }
+
 fn Game.is_crossed(self, cell: Cell, axis: Axis) -> Bool {
   @sheet.crosses.has(Cross { cell, axis })
 }
@@ -100,9 +134,23 @@ pub fn Game.crossed_axes(self, cell: Cell) -> List<Axis> {
 pub fn Game.play(edit self, cell: Cell, move: Move) {
   // A move changes no other bat, and it takes effect wherever there's no clue in the way.
   claim every other, mark in old @sheet.marks { other == cell or @sheet.marks.get(other) == mark }
+  claim every other: Cell {
+    other == cell or @sheet.limits.get(other) == (old @sheet.limits).get(other)
+  }
+
+  spec was = old @mark(cell)
+  spec had = old @limits(cell)
   claim if @puzzle.clues.get(cell) is some(clue) {
     match move {
       :set_wave(wave) => clue.wave is not none or @mark(cell).wave == wave
+      :set_limit(bound, wave) => {
+        now = (@mark(cell).wave, @limits(cell))
+        if clue.wave is not none or (wave else 0) > @puzzle.answer.wave_count() {
+          now == (was.wave, had)
+        } else {
+          now == after_noting(bound, wave, was.wave, had)
+        }
+      }
       :set_wings(wings) => clue.wings is not none or @mark(cell).wings == wings
       :toggle_cross(axis) => {
         clue.wings is not none or @is_crossed(cell, axis) != old @is_crossed(cell, axis)
@@ -112,14 +160,20 @@ pub fn Game.play(edit self, cell: Cell, move: Move) {
   }
 
   // It leaves the bat's other fact alone, except that ruling out its wings takes them off.
-  spec was = old @mark(cell)
   claim match move {
-    :set_wave(_) => @mark(cell).wings == was.wings
+    :set_wave(_) | :set_limit(_, _) => @mark(cell).wings == was.wings
     :set_wings(_) => @mark(cell).wave == was.wave
     :toggle_cross(axis) => {
       @mark(cell) == was or (was.wings == axis and @mark(cell) == Mark { wave: was.wave })
     }
     :erase => true
+  }
+
+  // Only a limit, a number or Erase changes its note.
+  claim match move {
+    :set_limit(_, _) => true
+    :set_wave(some(_)) | :erase => not @sheet.limits.has(cell)
+    else => @limits(cell) == had
   }
 
   // It touches only the crosses that it's about, and never the puzzle.
@@ -132,9 +186,18 @@ pub fn Game.play(edit self, cell: Cell, move: Move) {
   claim identical(@puzzle, old @puzzle)
 
   clue = @puzzle.clues.get(cell) else return
-  var mark = @mark(cell)
+  var mark = @mark(cell), limits = @limits(cell)
   match move {
     :set_wave(wave) => mark.wave = wave
+    :set_limit(bound, wave) => {
+      if wave is some(limit) and limit > @puzzle.answer.wave_count() { return }
+      limits = limits.setting(bound, wave)
+      if limits.upper == limits.lower {
+        mark.wave = Wave(limits.lower)
+      } else if not limits.is_blank() {
+        mark.wave = none
+      }
+    }
     :set_wings(wings) => {
       mark.wings = wings
       @sheet.crosses.retain(cross => cross.cell != cell or cross.axis != wings)
@@ -145,11 +208,34 @@ pub fn Game.play(edit self, cell: Cell, move: Move) {
     }
     :erase => {
       mark = Mark {}
+      limits = Limits {}
       @sheet.crosses.retain(cross => cross.cell != cell)
     }
   }
 
-  @sheet.marks[cell] = under(clue, mark)
+  mark = under(clue, mark)
+  @sheet.marks[cell] = mark
+  if mark.wave is not none or limits.is_blank() {
+    @sheet.limits.swap_remove(cell)
+  } else {
+    @sheet.limits[cell] = limits
+  }
+}
+
+// A bat's number and its note, once a limit has been noted or taken off.
+spec fn after_noting(bound: Bound, wave: Wave?, number: Wave?, had: Limits) -> (Wave?, Limits) {
+  match (bound, wave) {
+    (:lower, none | some(1)) => (number, Limits { upper: had.upper })
+    (:upper, none) => (number, Limits { lower: had.lower })
+    (:lower, some(lower)) => match had.upper {
+      some(upper) if lower == upper => (wave, Limits {})
+      some(upper) if lower < upper => (none, Limits { lower, upper })
+      else => (none, Limits { lower })
+    }
+    (:upper, some(upper)) if upper == 1 or upper == had.lower => (wave, Limits {})
+    (:upper, some(upper)) if upper > had.lower => (none, Limits { lower: had.lower, upper })
+    (:upper, some(upper)) => (none, Limits { upper })
+  }
 }
 
 fn toggle(edit crosses: List<Cross>, cross: Cross) {
@@ -157,7 +243,7 @@ fn toggle(edit crosses: List<Cross>, cross: Cross) {
 }
 
 pub fn Game.can_erase(self, cell: Cell) -> Bool {
-  @mark(cell) != @clue(cell) or not @crossed_axes(cell).is_empty()
+  @mark(cell) != @clue(cell) or @sheet.limits.has(cell) or not @crossed_axes(cell).is_empty()
 }
 
 pub fn Game.is_untouched(self) -> Bool { @sheet == Sheet { marks: @puzzle.clues } }

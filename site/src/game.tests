@@ -1,3 +1,4 @@
+import ./catalog { first_roost }
 import ./sketch { read_sketch }
 
 const free = Cell { q: 0, r: 0 }
@@ -62,4 +63,72 @@ test "a game comes back from its saved sheet" (moves: List<(Bool, Move)>) {
   }
 
   expect pair(saved: json.decode<Sheet>(json.encode(game.sheet))).sheet == game.sheet
+}
+
+const noted = Cell { q: 2, r: 1 }
+
+// The first lesson has four waves, and gives no numbers.
+fn lesson(saved: Sheet = Sheet {}) -> Game { Game(first_roost.puzzle(), saved: saved) }
+
+// A bat's number, and its lower and upper limits, after these moves.
+fn after_moves(moves: List<Move>) -> (Wave?, Int, Int?) {
+  var game = lesson()
+  for move in moves { game.play(noted, move) }
+  (game.mark(noted).wave, game.limits(noted).lower, game.limits(noted).upper)
+}
+
+test after_moves {
+  [:set_limit(:lower, 2), :set_limit(:upper, 4)]                        => (none, 2, 4)
+  [:set_limit(:lower, 2), :set_limit(:upper, 4), :set_limit(:lower, 3)] => (none, 3, 4)
+  [:set_limit(:lower, 2), :set_limit(:upper, 4), :set_limit(:lower, 1)] => (none, 1, 4)
+  [:set_limit(:lower, 2), :set_limit(:upper, 4), :set_limit(:upper, none)] => (none, 2, none)
+  [:set_limit(:upper, 2), :set_limit(:lower, 3)]                        => (none, 3, none)
+  [:set_limit(:lower, 3), :set_limit(:upper, 2)]                        => (none, 1, 2)
+  [:set_limit(:lower, 3), :set_limit(:upper, 3)]                        => (3, 1, none)
+  [:set_limit(:upper, 3), :set_limit(:lower, 3)]                        => (3, 1, none)
+  [:set_limit(:lower, 3), :set_limit(:upper, 1)]                        => (1, 1, none)
+  [:set_limit(:lower, 3), :set_wave(2)]                                 => (2, 1, none)
+  [:set_limit(:lower, 3), :set_wave(none)]                              => (none, 3, none)
+  [:set_limit(:lower, 3), :erase]                                       => (none, 1, none)
+  [:set_wave(3), :set_limit(:upper, 3)]                                 => (none, 1, 3)
+  [:set_wave(3), :set_limit(:lower, 1)]                                 => (3, 1, none)
+  [:set_wave(3), :set_limit(:lower, 5)]                                 => (3, 1, none)
+}
+
+test "a note alone touches a game and can be erased, but finishes no bat" {
+  var game = lesson()
+  game.play(noted, :set_limit(:lower, 4))
+  expect not game.is_untouched() and game.can_erase(noted) and game.finished_count() == 0
+  game.play(noted, :set_limit(:lower, none))
+  expect game.is_untouched()
+}
+
+test "a given number takes no note" {
+  var game = pair()
+  game.play(waiting, :set_limit(each(Bound.all), each(Wave(1), 2)))
+  expect game.is_untouched()
+}
+
+test "a saved note is dropped unless some moves would have written it" {
+  var playable = List<Limits>()
+  for lower in 1..=4 {
+    for upper in 0..=4 {
+      var game = lesson()
+      game.play(noted, :set_limit(:lower, Wave(lower)))
+      game.play(noted, :set_limit(:upper, Wave.of(upper)))
+      playable.append(game.sheet.limits.values())
+    }
+  }
+
+  lower = each(-1, 0, 1, 2, 3, 4, 5, 100)
+  limits = Limits { lower, upper: each(none, some(0), 1, 2, 3, 4, 5, 100) }
+  opened = lesson(saved: Sheet { limits: Map.of_pairs([(noted, limits)]) })
+  expect opened.sheet.limits.get(noted) == if playable.has(limits) { limits } else { none }
+}
+
+test "a saved note is dropped from an empty cell, and from a bat with a number" {
+  limits = Map.of([free, waiting, Cell { q: 5, r: 5 }], cell => (cell, Limits { upper: 2 }))
+  expect pair(saved: Sheet { limits }).sheet.limits.keys() == [free]
+  marks = read_sketch("1/  2?")
+  expect pair(saved: Sheet { marks, limits }).sheet == Sheet { marks }
 }

@@ -55,6 +55,10 @@ pub fn Progress.play(edit self, slug: Str, puzzle: Puzzle, cell: Cell, move: Mov
     other == cell or result.after.marks.get(other) == mark
   }
 
+  claim every other: Cell {
+    other == cell or result.after.limits.get(other) == result.before.limits.get(other)
+  }
+
   claim if was.is_solved() { identical(self, old self) }
 
   var game = @game(slug, puzzle)
@@ -92,7 +96,7 @@ fn Progress.record(edit self, slug: Str, game: Game) {
   claim every other, sheet in old @sheets { other == slug or @sheets.get(other) == sheet }
   claim every other, _ in @sheets { other == slug or (old @sheets).has(other) }
 
-  // The game opens again with every mark and cross.
+  // The game opens again with every mark, note and cross.
   claim @game(slug, game.puzzle).sheet == game.sheet
 
   // The game is kept unless nothing is written on it, and only winning it counts as solving it.
