@@ -14,6 +14,7 @@
   --hint: #a5f0b5;
   --given-wings: #f0cf9c;
   --own-wings: #7fd0f0;
+  --pencil: #f3eee4;
 }
 
 html { background: #1b1745; }

@@ -25,6 +25,10 @@
 
 .cross { fill: none; stroke: var(--own-wings); stroke-width: 2.4; stroke-linecap: round; rotate: var(--slant); }
 
+/* A note is square and colorless, where a number is round and has its wave's color. */
+.note rect { fill: var(--ink); stroke: color-mix(in oklab, var(--pencil) 55%, var(--ink)); stroke-width: 1.2; }
+.note text { fill: var(--pencil); font: 600 25px var(--font-sans); letter-spacing: -0.5px; text-anchor: middle; }
+
 .alarm circle { fill: #e5304f; stroke: white; stroke-width: 1.5; }
 .alarm text { fill: white; font: 700 15px var(--font-sans); text-anchor: middle; }
 

@@ -7,8 +7,9 @@ import ./dragging
 import ./dusk
 import ./explain { Explanation }
 import ./flight { Flight }
-import ./labels { describe_bat }
+import ./labels { describe_bat, note_text }
 import ./layout { Frame, frame_around, gaps, hexagon, place }
+import ./limits { Limits }
 import ./marks { Mark }
 import ./session
 
@@ -110,7 +111,15 @@ view Perch(cell: Cell) {
     if @mark.wave is some(wave) {
       <WaveBadge wave={wave} is_given={@clue.wave is not none}/>
     }
+    if session.game.sheet.limits.get(cell) is some(limits) { <NoteTag limits={limits}/> }
     if session.clashes.has(cell) { <Alarm/> }
+  </g>
+}
+
+view NoteTag(limits: Limits) {
+  <g class="note">
+    <rect x="-23" y="-13" width="46" height="26" rx="3"/>
+    <text dy="0.36em">{note_text(limits)}</text>
   </g>
 }
 

@@ -3,6 +3,8 @@ import widgets/shortcuts { Command, Keys }
 import ./board { focus_bat }
 import ./coach
 import ./comb { Axis }
+import ./labels { bound_title }
+import ./limits { Bound }
 import ./roost { Wave }
 import ./session
 import ./steering { Heading, step }
@@ -10,6 +12,7 @@ import ./steering { Heading, step }
 pub type Action =
   | go(Heading)
   | wave(Wave)
+  | note(Bound)
   | wings(Axis)
   | rule_out(Axis)
   | erase
@@ -28,6 +31,8 @@ pub const listed_commands: List<Command<Action>> = Axis.all.map(
 )
   + Axis.all.map(axis => command(:rule_out(axis), "Rule out {axis.name}", "shift+{axis.name[..1]}"))
   + [
+    command(:note(:lower), bound_title(:lower), "n"),
+    command(:note(:upper), bound_title(:upper), "b"),
     command(:erase, "Erase", "backspace"),
     command(:hint, "Hint, and again for more", "h"),
     command(:undo, "Undo", "mod+z"),
@@ -57,6 +62,7 @@ pub fn press(key: KeyEvent) {
   match action {
     :go(heading) => go(heading)
     :wave(wave) => if wave <= session.wave_count { session.toggle_wave(wave) }
+    :note(bound) => session.toggle_noting(bound)
     :wings(axis) => session.toggle_wings(axis)
     :rule_out(axis) => session.play(:toggle_cross(axis))
     :erase => session.play(:erase)

@@ -7,7 +7,13 @@ button { min-width: 0; height: auto; box-shadow: none; touch-action: manipulatio
 button:disabled { opacity: 0.35; }
 button:disabled[aria-pressed="true"] { opacity: 0.8; }
 
-.waves { display: flex; gap: 4px; }
+/* A legend that floats is laid out like any other child, so the two buttons can share its row. */
+.timing { display: grid; grid-template-columns: 1fr auto; align-items: end; gap: 6px; }
+.timing legend { float: left; margin: 0; }
+.bounds { display: flex; gap: 4px; }
+.bounds button { min-width: 64px; min-height: 30px; padding: 0 14px; border-radius: 9px; font-size: 0.82rem; }
+
+.waves { display: flex; grid-column: 1 / -1; gap: 4px; }
 .wave {
   flex: 1;
   min-height: 44px;
@@ -19,14 +25,16 @@ button:disabled[aria-pressed="true"] { opacity: 0.8; }
   font-weight: 700;
 }
 
+.wave.dimmed { border-color: var(--line); background: none; color: color-mix(in oklab, var(--wave) 55%, transparent); }
 .wave:enabled:hover { background: color-mix(in oklab, var(--wave) 25%, transparent); }
 .wave[aria-pressed="true"], .wave[aria-pressed="true"]:enabled:hover { background: var(--wave); color: var(--ink); }
 
 .axes { display: grid; grid-template-columns: repeat(3, 1fr); gap: 6px; }
 .axis { display: grid; gap: 2px; }
-.axis button { border: 1px solid var(--line); background: var(--tile); color: var(--foreground); }
-.axis button:enabled:hover { background: var(--tile-hover); }
+.axis button, .bounds button { border: 1px solid var(--line); background: var(--tile); color: var(--foreground); }
+.axis button:enabled:hover, .bounds button:enabled:hover { background: var(--tile-hover); }
 .axis button[aria-pressed="true"] { border-color: var(--own-wings); background: rgb(127 208 240 / 0.2); }
+.bounds button[aria-pressed="true"], .bounds button[aria-pressed="true"]:enabled:hover { background: var(--pencil); color: var(--ink); }
 .choose { flex-direction: column; gap: 2px; padding: 8px 4px 6px; border-radius: 12px 12px 3px 3px; }
 .choose svg { width: 56px; height: 56px; }
 .cell { fill: var(--ink); stroke: #8a5a3f; stroke-width: 3; }
@@ -35,6 +43,7 @@ button:disabled[aria-pressed="true"] { opacity: 0.8; }
 @media (max-width: 820px), (max-height: 560px) {
   .pad { gap: 8px; }
   legend { margin-bottom: 3px; font-size: 0.78rem; }
+  .timing { gap: 3px; }
   .choose { flex-direction: row; gap: 4px; padding: 3px 2px; font-size: 0.82rem; }
   .choose svg { width: 38px; height: 38px; }
 }

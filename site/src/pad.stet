@@ -2,21 +2,26 @@
 import icons { Icon }
 import ./bat { Bat }
 import ./comb { Axis }
-import ./labels { axis_title }
+import ./labels { axis_title, bound_title }
 import ./layout { hexagon }
+import ./limits { Bound }
 import ./marks { Mark }
 import ./roost { Wave }
 import ./session
 
 live mark = session.game.mark(session.selected)
+live limits = session.game.limits(session.selected)
 live clue = session.game.clue(session.selected)
 
 pub view Pad() {
   <div class="pad">
-    <fieldset disabled={@clue.wave is not none}>
+    <fieldset class="timing" disabled={@clue.wave is not none}>
       <legend>
         "Wave" if @clue.wave is not none { <small>" is given"</small> }
       </legend>
+      <div class="bounds">
+        for bound in Bound.all { <BoundButton bound={bound}/> }
+      </div>
       <div class="waves">
         for wave in 1..=session.wave_count { <WaveButton wave={Wave(wave)}/> }
       </div>
@@ -32,9 +37,16 @@ pub view Pad() {
   </div>
 }
 
+view BoundButton(bound: Bound) {
+  <button aria-pressed={session.noting == bound} on.click={session.toggle_noting(bound)}>
+    {bound_title(bound)}
+  </button>
+}
+
 view WaveButton(wave: Wave) {
   <button
     class="wave"
+    class.dimmed={not @limits.allows(wave)}
     data-wave={wave}
     aria-label="Wave {wave}"
     aria-pressed={@mark.wave == wave}

@@ -54,3 +54,14 @@ pub fn solve(tab: BrowserTab, slug: Str) {
     }
   }
 }
+
+// Picks a bat, and presses these keys, which have spaces between them.
+pub fn type_on(tab: BrowserTab, q: Int, r: Int, keys: Str) {
+  tab.click(bat(q, r))
+  for key in keys.words() { tab.press(key) }
+}
+
+// All that a bat shows of its wave, whether that's a number or a note.
+pub fn wave_shown(tab: BrowserTab, q: Int, r: Int) -> Text {
+  tab.texts(css("#bat_{q}_{r} .wave-badge, #bat_{q}_{r} .note")).join(" ")
+}

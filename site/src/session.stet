@@ -6,6 +6,7 @@ import ./address
 import ./clashes { all_clashes }
 import ./comb { Axis, Cell }
 import ./game { Move, Sheet }
+import ./limits { Bound }
 import ./progress { Progress, Step }
 import ./roost { Wave }
 
@@ -22,6 +23,9 @@ pub var id = address.wanted_roost
 live puzzle = @id.puzzle()
 
 pub var selected = @puzzle.clues.keys()[0]
+
+// The limit that the next number will be, while Not before or By is pressed.
+pub var noting: Bound? = none
 
 var history = History<Sheet>.new()
 
@@ -42,6 +46,7 @@ task follow_address {
 
   @id = address.wanted_roost
   @selected = @puzzle.clues.keys()[0]
+  @noting = none
   @history.clear()
 }
 
@@ -78,7 +83,16 @@ fn change_save<R: Owned>(make_move: pure fn(edit Progress) -> R) -> R {
   outcome
 }
 
-pub fn select(cell: Cell) { @selected = cell }
+pub fn select(cell: Cell) {
+  if cell != @selected { @noting = none }
+  @selected = cell
+}
+
+pub fn toggle_noting(bound: Bound) {
+  if @game.clue(@selected).wave is none {
+    @noting = if @noting == bound { none } else { bound }
+  }
+}
 
 // Makes a move on the selected bat.
 pub fn play(move: Move) {
@@ -88,7 +102,11 @@ pub fn play(move: Move) {
 
 // Choosing what a bat already shows takes it off again.
 pub fn toggle_wave(wave: Wave) {
-  play(:set_wave(if @game.mark(@selected).wave == wave { none } else { wave }))
+  if @noting.take() is some(bound) {
+    play(:set_limit(bound, if @game.limits(@selected).limit(bound) == wave { none } else { wave }))
+  } else {
+    play(:set_wave(if @game.mark(@selected).wave == wave { none } else { wave }))
+  }
 }
 
 pub fn toggle_wings(axis: Axis) {
