@@ -1,55 +1,73 @@
-// Finds marks that break the rule. This goes only by what's written, so it gives nothing away.
+// Finds marks and notes that break the rule. This goes only by what's written, so it gives nothing
+// away.
 import ./comb { Cell, Side }
-import ./game { Game }
+import ./game { Game, Sheet }
+import ./limits { Limits, leaves_within }
 import ./marks { Marks, fits, mark_of }
 import ./roost { Bat, Roost, roost_of }
 
-pub type Clash = standoff(other: Cell) | blocked(blocker: Cell) | lingers(should_leave: Int)
+pub type Clash =
+  | standoff(other: Cell)
+  | blocked(blocker: Cell)
+  | lingers(should_leave: Int)
+  | lingers_past(should_leave_by: Int)
 
 // What's wrong with this bat, given the two cells at its wingtips.
-pub fn clash_at(marks: Marks, cell: Cell) -> Clash? {
-  // There are no false alarms: marks that could be true of some roost never clash.
+pub fn clash_at(sheet: Sheet, cell: Cell) -> Clash? {
+  // There are no false alarms: marks and notes that could be true of some roost never clash.
   claim every roost: Roost {
-    if fits(roost, marks) { result is none }
+    if fits(roost, sheet.marks) and leaves_within(roost, sheet.limits) { result is none }
   }
 
   // And once a bat and its blockers are filled in, a wrong number is never missed.
-  claim if marks.get(cell) is some(mark) and mark.wave is some(wave) and mark.wings is some(axis) {
-    if wave_at(marks, cell.left(axis)) is some(left)
-        and wave_at(marks, cell.right(axis)) is some(right) {
+  claim if sheet.marks.get(cell) is some(mark)
+      and mark.wave is some(wave)
+      and mark.wings is some(axis) {
+    if wave_at(sheet.marks, cell.left(axis)) is some(left)
+        and wave_at(sheet.marks, cell.right(axis)) is some(right) {
       wave == 1 + max(left, right) or result is not none
     }
   }
 
   // Nor, on either side, is a neighbor that's aimed back at it, or that leaves no sooner.
   claim every side: Side {
-    if marks.get(cell) is some(mark) and mark.wings is some(axis) {
+    if sheet.marks.get(cell) is some(mark) and mark.wings is some(axis) {
       other = cell.beside(axis, side)
-      (if is_so(:standoff(other), marks, cell) { result is some(:standoff(_)) })
-        and (if is_so(:blocked(other), marks, cell) { result is not none })
+      (if is_so(:standoff(other), sheet, cell) { result is some(:standoff(_)) })
+        and (if is_so(:blocked(other), sheet, cell) { result is some(:standoff(_) | :blocked(_)) })
     }
   }
 
-  // The reason that it gives is true.
-  claim if result is some(clash) { is_so(clash, marks, cell) }
+  // Nor is a bat that stays after both of its wingtips have to be clear.
+  claim every wave: Int {
+    if stays_past(wave, sheet, cell) { result is not none }
+  }
 
-  mark = try marks.get(cell)
-  axis = try mark.wings
+  // The reason that it gives is true.
+  claim if result is some(clash) { is_so(clash, sheet, cell) }
+
+  marks = sheet.marks
+  axis = try marks.get(cell)?.wings
   (left, right) = (cell.left(axis), cell.right(axis))
   if marks.get(left)?.wings == axis { return :standoff(left) }
   if marks.get(right)?.wings == axis { return :standoff(right) }
 
-  // A bat that has no number yet is there until the first wave at least.
-  wave = try mark.wave
-  if (wave_at(marks, left) else 1) >= wave { return :blocked(left) }
-  if (wave_at(marks, right) else 1) >= wave { return :blocked(right) }
+  own = limits_at(sheet, cell)
+  (on_left, on_right) = (limits_at(sheet, left), limits_at(sheet, right))
+  if own.upper is some(upper) {
+    if on_left.lower >= upper { return :blocked(left) }
+    if on_right.lower >= upper { return :blocked(right) }
+  }
 
-  should_leave = 1 + max(try wave_at(marks, left), try wave_at(marks, right))
-  if wave > should_leave { :lingers(should_leave) } else { none }
+  should_leave = 1 + max(try on_left.upper, try on_right.upper)
+  if own.lower <= should_leave { return none }
+  is_exact = wave_at(marks, left) is not none and wave_at(marks, right) is not none
+  if is_exact { :lingers(should_leave) } else { :lingers_past(should_leave) }
 }
 
-// What each kind of clash says about the marks.
-spec fn is_so(clash: Clash, marks: Marks, cell: Cell) -> Bool {
+// What each kind of clash says about the sheet.
+spec fn is_so(clash: Clash, sheet: Sheet, cell: Cell) -> Bool {
+  marks = sheet.marks
   mark = marks.get(cell) else return false
   axis = mark.wings else return false
   (left, right) = (cell.left(axis), cell.right(axis))
@@ -57,18 +75,30 @@ spec fn is_so(clash: Clash, marks: Marks, cell: Cell) -> Bool {
     :standoff(other) => (other == left or other == right) and marks.get(other)?.wings == axis
     :blocked(other) => {
       (other == left or other == right)
-        and marks.get(other) is some(blocker)
-        and mark.wave is some(wave)
-        and (blocker.wave else 1) >= wave
+        and marks.has(other)
+        and limits_at(sheet, cell).upper is some(upper)
+        and limits_at(sheet, other).lower >= upper
     }
     :lingers(should_leave) => {
       wave_at(marks, left) is some(one)
         and wave_at(marks, right) is some(another)
         and should_leave == 1 + max(one, another)
-        and mark.wave is some(wave)
-        and wave > should_leave
+        and limits_at(sheet, cell).lower > should_leave
+    }
+    :lingers_past(should_leave_by) => {
+      stays_past(should_leave_by, sheet, cell)
+        and (wave_at(marks, left) is none or wave_at(marks, right) is none)
     }
   }
+}
+
+// Whether its wingtips would have this bat gone by this wave, and it's written to be later.
+spec fn stays_past(wave: Int, sheet: Sheet, cell: Cell) -> Bool {
+  sheet.marks.get(cell)?.wings is some(axis)
+    and limits_at(sheet, cell.left(axis)).upper is some(one)
+    and limits_at(sheet, cell.right(axis)).upper is some(another)
+    and wave == 1 + max(one, another)
+    and limits_at(sheet, cell).lower > wave
 }
 
 // This is 0 for an empty cell, and none for a bat with no number.
@@ -81,20 +111,32 @@ fn wave_at(marks: Marks, cell: Cell) -> Int? {
   Int(try mark.wave)
 }
 
-pub fn all_clashes(marks: Marks) -> Map<Cell, Clash> {
-  claim every cell: Cell { result.get(cell) == clash_at(marks, cell) }
+// A number is both of a bat's limits, and an empty cell counts as 0.
+fn limits_at(sheet: Sheet, cell: Cell) -> Limits {
+  claim (result.lower, result.upper) == match (wave_at(sheet.marks, cell), sheet.limits.get(cell)) {
+    (some(wave), _) => (wave, some(wave))
+    (none, some(noted)) => (noted.lower, noted.upper)
+    (none, none) => (1, none)
+  }
 
-  Map.of_pairs(marks.filter_map((cell, _) => (cell, try clash_at(marks, cell))))
+  wave = wave_at(sheet.marks, cell) else return sheet.limits.get(cell) else Limits {}
+  Limits { lower: wave, upper: wave }
+}
+
+pub fn all_clashes(sheet: Sheet) -> Map<Cell, Clash> {
+  claim every cell: Cell { result.get(cell) == clash_at(sheet, cell) }
+
+  Map.of_pairs(sheet.marks.filter_map((cell, _) => (cell, try clash_at(sheet, cell))))
 }
 
 // However a board is filled in, it's either won or shows a warning somewhere.
 pub proof fn full_board_is_won_or_flagged(game: Game, written: Map<Cell, Bat>) {
   require every cell, bat in written { game.sheet.marks.get(cell) == mark_of(bat) }
   require every cell, _ in game.sheet.marks { written.has(cell) }
-  claim game.is_solved() or any cell, _ in written { clash_at(game.sheet.marks, cell) is not none }
+  claim game.is_solved() or any cell, _ in written { clash_at(game.sheet, cell) is not none }
 
   marks = game.sheet.marks
-  if every cell, _ in written { clash_at(marks, cell) is none } {
+  if every cell, _ in written { clash_at(game.sheet, cell) is none } {
     prove every cell: Cell { wave_at(marks, cell) == Int(written.get(cell)?.wave else 0) }
     prove fits(roost_of(written), marks)
   }
@@ -106,5 +148,8 @@ pub fn Clash.sentence(self) -> Text {
     :blocked(_) => "This bat can’t leave that soon. Another is still at its wingtip."
     :lingers(1) => "Nothing blocks this bat’s wings, so it would leave in wave 1."
     :lingers(wave) => "This bat has room after wave {wave - 1}, so it would leave in wave {wave}."
+    :lingers_past(wave) => {
+      "This bat has room after wave {wave - 1} at the latest, so it would leave by wave {wave}."
+    }
   }
 }

@@ -1,6 +1,6 @@
-import test_tabs { css, open_tab }
+import test_tabs { BrowserTab, css, open_tab }
 import ./comb { Axis }
-import ./player { bat, number }
+import ./player { bat, number, type_on }
 import ./roost { Wave }
 import ./setter { Recipe, set_puzzle }
 import ./sketch { read_sketch }
@@ -9,7 +9,7 @@ const left = Cell { q: 0, r: 0 }
 const middle = Cell { q: 1, r: 0 }
 const right = Cell { q: 2, r: 0 }
 
-fn middle_clash(sketch: Str) -> Clash? { clash_at(read_sketch(sketch), middle) }
+fn middle_clash(sketch: Str) -> Clash? { clash_at(Sheet { marks: read_sketch(sketch) }, middle) }
 
 test middle_clash {
   "??  ?-  ?-" => :standoff(right)
@@ -35,6 +35,41 @@ test warning {
   "1?  6-  3?" => "This bat has room after wave 3, so it would leave in wave 4."
 }
 
+// A row of three cells, each with a number, a note, "?" for neither or "." for no bat. The middle
+// one has level wings.
+fn noted_clash(row: Str) -> Clash? {
+  var sheet = Sheet {}
+  for q, word in row.words().list() {
+    if word == "." { continue }
+    cell = Cell { q: i8(q), r: 0 }
+    wings = if cell == middle { Axis.level } else { none }
+    sheet.marks[cell] = marks.Mark { wave: Wave.of(word.to_int() else 0), wings }
+    if word.cut_text("..") is (lower, some(upper)) {
+      sheet.limits[cell] = Limits { lower: lower.to_int() else 1, upper: upper.to_int() }
+    }
+  }
+
+  clash_at(sheet, middle)
+}
+
+test noted_clash {
+  "3.. ..3 ."   => :blocked(left)
+  ". 3 3..5"    => :blocked(right)
+  "4 2..4 ?"    => :blocked(left)
+  "3.. ..4 ?"   => none
+  "8.. 2.. ?"   => none
+  ". 2.. ."     => :lingers(1)
+  "1 4..5 2"    => :lingers(3)
+  "1 3..5 2"    => none
+  "..2 4.. ."   => :lingers_past(3)
+  "..2 6 4"     => :lingers_past(5)
+  "1 5..6 2..3" => :lingers_past(4)
+  "1 4..6 2..3" => none
+  "..2 9 2.."   => none
+  "..2 9 ?"     => none
+  "..2 ? ..2"   => none
+}
+
 test "a full roost with one fact wrong always shows a clash" (seed: u32) {
   puzzle = set_puzzle(Recipe { radius: 2, last_wave: 5, depth: 1 }, seed)
   bats = puzzle.answer.bats
@@ -44,7 +79,7 @@ test "a full roost with one fact wrong always shows a clash" (seed: u32) {
       for wings in Axis.all {
         var tried = copy answer
         tried[cell] = marks.Mark { wave: clue.wave else Wave(wave), wings: clue.wings else wings }
-        expect all_clashes(tried).is_empty() == (tried == answer)
+        expect all_clashes(Sheet { marks: tried }).is_empty() == (tried == answer)
       }
     }
   }
@@ -76,4 +111,26 @@ test "both bats of a standoff are flagged, and each says why" with test_tabs {
     expect tab.texts(css(".message")) == [why]
     expect tab.attribute(bat(q, 0), "aria-description") == why
   }
+}
+
+// Every flagged bat, and the words for the selected one.
+fn flags(tab: BrowserTab) -> (Int, List<Text>) {
+  (tab.count(css(".alarm")), tab.texts(css(".clash")))
+}
+
+test "the warning counts notes" with test_tabs {
+  tab = open_tab("/")
+  type_on(tab, 3, 1, "n 3")
+  type_on(tab, 2, 1, "b 3")
+  expect flags(tab) == (1, ["This bat can’t leave that soon. Another is still at its wingtip."])
+  type_on(tab, 2, 1, "b 4")
+  expect flags(tab) == (0, [])
+  tab.click("Start over")
+  type_on(tab, 2, 2, "b 2")
+  type_on(tab, 3, 1, "n 4")
+  expect flags(tab)
+    == (1, ["This bat has room after wave 2 at the latest, so it would leave by wave 3."])
+  tab.click("Start over")
+  type_on(tab, 1, 2, "n 2")
+  expect flags(tab) == (1, ["Nothing blocks this bat’s wings, so it would leave in wave 1."])
 }

@@ -1,6 +1,7 @@
 // The player's note of which waves a bat may leave in.
 import json { Json }
-import ./roost { Wave }
+import ./comb { Cell }
+import ./roost { Roost, Wave }
 
 pub type Bound = lower | upper
 
@@ -34,4 +35,13 @@ pub fn Limits.setting(self, bound: Bound, wave: Wave?) -> Limits {
 
   if asked.allows(asked.lower) { return asked }
   if bound == :lower { Limits { lower: asked.lower } } else { Limits { upper: asked.upper } }
+}
+
+// Whether all of these notes are right.
+pub spec fn leaves_within(roost: Roost, noted: Map<Cell, Limits>) -> Bool {
+  every cell, limits in noted {
+    roost.bats.get(cell) is some(bat)
+      and limits.lower <= bat.wave
+      and (limits.upper is not some(upper) or bat.wave <= upper)
+  }
 }

@@ -36,7 +36,7 @@ var last_sheet = Sheet {}
 pub live progress = @saved.value
 pub live game = @progress.game(@id.slug(), @puzzle)
 pub live is_solved = @game.is_solved()
-pub live clashes = all_clashes(@game.sheet.marks)
+pub live clashes = all_clashes(@game.sheet)
 pub live wave_count = @puzzle.answer.wave_count()
 pub live can_undo = @history.can_undo() and @game.sheet == @last_sheet
 pub live can_redo = @history.can_redo() and @game.sheet == @last_sheet
