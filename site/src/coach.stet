@@ -40,6 +40,7 @@ fn follow(hint: Hint) {
   session.play(match hint {
     :next(deduction) => move_for(deduction.fact)
     :mistake(_, :wave) => :set_wave(none)
+    :mistake(_, :limit(bound)) => :set_limit(bound, none)
     :mistake(_, :wings) => :set_wings(none)
     :mistake(_, :cross) => :toggle_cross(session.game.puzzle.answer.bats[cell].wings)
   })

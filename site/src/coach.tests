@@ -1,5 +1,5 @@
 import test_tabs { BrowserTab, css, open_tab }
-import ./player { bat, drawn, number }
+import ./player { bat, drawn, number, type_on, wave_shown }
 
 with test_tabs
 
@@ -7,6 +7,12 @@ fn sentences(tab: BrowserTab) -> List<Text> { tab.texts(css(".hint li")) }
 
 fn letter_at(tab: BrowserTab, place: Str) -> List<Text> {
   tab.texts(css(".letter[transform='translate({place})']"))
+}
+
+fn follow_hints(tab: BrowserTab, count: Int) {
+  for _ in 0..count {
+    for button in ["Hint", "Show me why", "Fill it in"] { tab.click(button) }
+  }
 }
 
 test "a hint says where to look, then why, and only then fills it in" {
@@ -50,6 +56,35 @@ test "wrong wings and a wrong cross are taken off too" {
   tab.press(each("l", "shift+r"))
   for _ in 0..3 { tab.press("h") }
   expect tab.is_disabled("Start over")
+}
+
+test "a wrong note is a mistake, and only its wrong limit is taken off" {
+  tab = open_tab("/")
+  type_on(tab, 2, 1, "n 2 b 3")
+  expect tab.count(css(".alarm")) == 0
+  tab.click(bat(1, 0))
+  tab.click("Hint")
+  expect tab.attribute(bat(2, 1), "aria-pressed") == "true"
+  expect sentences(tab) == ["Something that you’ve marked on bat A isn’t right."]
+  tab.click("Show me what")
+  expect sentences(tab) == ["A doesn’t leave within the waves that you’ve noted."]
+  tab.click("Take it off")
+  expect wave_shown(tab, 2, 1) == "2+"
+  follow_hints(tab, 9)
+  expect tab.is_visible("Watch again")
+  expect tab.stored(:local, "progress") is some(saved) and saved.contains(`"limits":[]`)
+}
+
+test "a wrong lower limit is taken off too" {
+  tab = open_tab("/")
+  type_on(tab, 2, 2, "n 3 b 4 h h h")
+  expect wave_shown(tab, 2, 2) == "≤4"
+}
+
+test "a hint fills in a number, even while a limit's button is pressed" {
+  tab = open_tab("/")
+  type_on(tab, 1, 0, "n h h h")
+  expect wave_shown(tab, 1, 0) == "1"
 }
 
 test "a hint closes at a move, at Escape and in another roost" {

@@ -35,6 +35,7 @@ pub fn explain(hint: Hint, marks: Marks) -> Explanation {
 
 table describe_slip(slip: Slip) -> Str {
   :wave  => "A doesn’t leave in that wave."
+  :limit(_) => "A doesn’t leave within the waves that you’ve noted."
   :wings => "A’s wings don’t open that way."
   :cross => "You’ve ruled out the way that A’s wings really open."
 }

@@ -1,6 +1,7 @@
 // Finds the easiest thing that the player could work out next.
 import ./comb { Cell }
 import ./game { Cross, Game, Move }
+import ./limits { Bound, leaves_within }
 import ./marks { Fact, Marks, fits }
 import ./notes { Inference, infer, notes_from }
 import ./roost { Roost }
@@ -9,7 +10,7 @@ import ./solver { think_once }
 // A fact about one bat, and the inferences that lead to it from what's written.
 pub data Deduction { cell: Cell, fact: Fact, chain: List<Inference> }
 
-pub type Slip = wave | wings | cross
+pub type Slip = wave | limit(Bound) | wings | cross
 
 pub type Hint = mistake(cell: Cell, slip: Slip) | next(Deduction)
 
@@ -26,8 +27,9 @@ pub fn hint_for(game: Game) -> Hint? {
   claim if result is some(:next(it)) { is_true(it.fact, game.puzzle.answer, it.cell) }
   claim if result is some(:mistake(cell, slip)) { is_wrong(game, cell, slip) }
 
-  // While any number, wings or cross is wrong, the hint is about a mistake.
+  // While any number, note, wings or cross is wrong, the hint is about a mistake.
   claim fits(game.puzzle.answer, game.sheet.marks) or result is some(:mistake(_, _))
+  claim leaves_within(game.puzzle.answer, game.sheet.limits) or result is some(:mistake(_, _))
   claim every cell: Cell {
     not is_wrong(game, cell, :cross) or result is some(:mistake(_, _))
   }
@@ -52,6 +54,8 @@ spec fn is_wrong(game: Game, cell: Cell, slip: Slip) -> Bool {
   answer = game.puzzle.answer
   match slip {
     :wave => game.mark(cell).wave is some(wave) and not is_true(:wave(wave), answer, cell)
+    :limit(:lower) => answer.bats.has(cell) and game.limits(cell).lower > answer.wave_at(cell)
+    :limit(:upper) => game.limits(cell).upper is some(upper) and upper < answer.wave_at(cell)
     :wings => game.mark(cell).wings is some(axis) and not is_true(:wings(axis), answer, cell)
     :cross => any cross in game.sheet.crosses {
       cross.cell == cell and is_true(:wings(cross.axis), answer, cell)
@@ -62,11 +66,14 @@ spec fn is_wrong(game: Game, cell: Cell, slip: Slip) -> Bool {
 fn find_mistake(game: Game) -> (Cell, Slip)? {
   claim if result is some((cell, slip)) { is_wrong(game, cell, slip) }
   claim if result is none { fits(game.puzzle.answer, game.sheet.marks) }
+  claim if result is none { leaves_within(game.puzzle.answer, game.sheet.limits) }
   claim every cell: Cell { result is not none or not is_wrong(game, cell, :cross) }
 
   for cell, bat in game.puzzle.answer.bats {
-    mark = game.mark(cell)
+    (mark, limits) = (game.mark(cell), game.limits(cell))
     if mark.wave is some(wave) and wave != bat.wave { return (cell, :wave) }
+    if limits.lower > bat.wave { return (cell, :limit(:lower)) }
+    if limits.upper is some(upper) and upper < bat.wave { return (cell, :limit(:upper)) }
     if mark.wings is some(wings) and wings != bat.wings { return (cell, :wings) }
     if game.sheet.crosses.has(Cross { cell, axis: bat.wings }) { return (cell, :cross) }
   }

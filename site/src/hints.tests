@@ -24,6 +24,7 @@ test "the hint is the fact with the shortest reason" {
 test "a mistake is pointed out before anything else" {
   cases: List<(Cell, Move, Slip)> = [
     (free, :set_wave(2), :wave),
+    (free, :set_limit(:lower, 2), :limit(:lower)),
     (waiting, :set_wings(:rising), :wings),
     (waiting, :toggle_cross(:level), :cross),
   ]
