@@ -24,7 +24,7 @@ pub fn close() { @advice = none }
 pub fn tell_more() {
   given = @advice else return open()
   if given.is_explained { return follow(given.hint) }
-  reasons = explain(given.hint, session.game.sheet.marks)
+  reasons = explain(given.hint, session.game.sheet)
   @advice = Advice { hint: given.hint, words: reasons, is_explained: true }
 }
 

@@ -87,6 +87,43 @@ test "a hint fills in a number, even while a limit's button is pressed" {
   expect wave_shown(tab, 1, 0) == "1"
 }
 
+fn reasons(tab: BrowserTab) -> List<Text> {
+  for button in ["Hint", "Show me why"] { tab.click(button) }
+  sentences(tab)
+}
+
+test "a hint starts from the player's crosses" {
+  tab = open_tab("/?roost=lesson-3")
+  number(tab, [(0, 1, 1)])
+  type_on(tab, 1, 0, "shift+r")
+  expect reasons(tab) == [
+    "A’s wings can’t be falling: B is in the way, and doesn’t leave before it.",
+    "So A’s wings are level.",
+  ]
+  expect tab.attribute(bat(1, 0), "aria-description") == "A"
+  for button in ["Close hint", "Rule out falling"] { tab.click(button) }
+  expect reasons(tab) == ["You’ve ruled out the other two ways, so A’s wings are level."]
+  tab.click("Fill it in")
+  expect drawn(tab, 1, 0) == "5-"
+}
+
+test "a hint starts from the player's notes" {
+  set_time_limit(120s)
+  tab = open_tab("/?roost=canopy-24")
+  follow_hints(tab, 16)
+  second = "B waits for A and leaves in wave 7, so A leaves in wave 6."
+  expect reasons(tab) == [
+    "Every way that A could open is still blocked in wave 5, so it leaves in wave 6 or later.",
+    second,
+  ]
+  for button in ["Close hint", "Not before", "Wave 6"] { tab.click(button) }
+  expect tab.texts(css(".perch[aria-pressed=true] .note")) == ["6+"]
+  picked = tab.attribute(css(".perch[aria-pressed=true]"), "id") else panic("a bat has no id")
+  expect reasons(tab) == [second]
+  tab.click("Fill it in")
+  expect tab.texts(css("#{picked} .wave-badge")) == ["6"] and tab.count(css(".note")) == 0
+}
+
 test "a hint closes at a move, at Escape and in another roost" {
   tab = open_tab("/")
   tab.click("Hint")

@@ -1,10 +1,9 @@
 // Puts a hint into words. The bats that it mentions get letters, and the one it's about is A.
 import ./comb { Axis, Cell }
-import ./game { Cross }
-import ./hints { Deduction, Hint, Slip }
-import ./marks { Marks, fits }
+import ./game { Cross, Sheet }
+import ./hints { Deduction, Hint, Slip, starting_notes }
 import ./notes {
-  Inference, Note, Notes, allows, allows_bat, conclusion, earliest, latest, notes_from, objection,
+  Inference, Note, Notes, allows, allows_bat, conclusion, earliest, latest, objection,
 }
 import ./roost { Roost, wave_limit }
 
@@ -26,38 +25,42 @@ pub fn nudge(hint: Hint) -> Explanation {
   Explanation { sentences: [sentence], lettered: [hint.cell()] }
 }
 
-pub fn explain(hint: Hint, marks: Marks) -> Explanation {
+pub fn explain(hint: Hint, sheet: Sheet) -> Explanation {
   match hint {
     :mistake(cell, slip) => Explanation { sentences: [describe_slip(slip)], lettered: [cell] }
-    :next(deduction) => explain_deduction(deduction, marks)
+    :next(deduction) => explain_deduction(deduction, sheet)
   }
 }
 
 table describe_slip(slip: Slip) -> Str {
-  :wave  => "A doesn’t leave in that wave."
+  :wave     => "A doesn’t leave in that wave."
   :limit(_) => "A doesn’t leave within the waves that you’ve noted."
-  :wings => "A’s wings don’t open that way."
-  :cross => "You’ve ruled out the way that A’s wings really open."
+  :wings    => "A’s wings don’t open that way."
+  :cross    => "You’ve ruled out the way that A’s wings really open."
 }
 
-fn explain_deduction(deduction: Deduction, marks: Marks) -> Explanation {
+fn explain_deduction(deduction: Deduction, sheet: Sheet) -> Explanation {
   // Each step is told from notes that are true of the answer. Its wording is only tested.
   claim before Explanation.tell(_, inference, known, learned) {
     every roost: Roost {
-      if fits(roost, marks) {
+      if sheet.is_true_of(roost) {
         allows(known, roost) and allows_bat(learned, roost, inference.cell)
       }
     }
   }
 
-  var story = Explanation { lettered: [deduction.cell] }, notes = notes_from(marks)
+  var story = Explanation { lettered: [deduction.cell] }, notes = starting_notes(sheet)
   for inference in deduction.chain {
     note = conclusion(notes, inference) else panic("a step of the hint shows nothing new")
     story.tell(inference, notes, note)
     notes[inference.cell] = note
   }
 
-  if deduction.fact is :wings(axis) { story.sentences.push("So A’s wings are {axis.name}.") }
+  if deduction.fact is :wings(axis) {
+    lead = if deduction.chain.is_empty() { "You’ve ruled out the other two ways, so" } else { "So" }
+    story.sentences.push("{lead} A’s wings are {axis.name}.")
+  }
+
   story
 }
 

@@ -8,13 +8,14 @@ import ./hints { hint_for, move_for }
 import ./listener { Listener }
 import ./marks { Fact }
 import ./notes { Look, Time }
+import ./roost { Wave }
 import ./sketch { read_sketch }
 
 // The words for one look at the second bat of the sketch.
 fn words(sketch: Str, look: Look) -> Text {
   cell = Cell { q: 1, r: 0 }
   deduction = Deduction { cell, fact: :wave(1), chain: [Inference { cell, look }] }
-  explain(:next(deduction), read_sketch(sketch)).sentences.join(" ")
+  explain(:next(deduction), Sheet { marks: read_sketch(sketch) }).sentences.join(" ")
 }
 
 test words {
@@ -53,19 +54,32 @@ table ending(fact: Fact) -> Text {
 // Follows the hints to the end of the game.
 fn expect_true_hints(take game: Game) {
   while hint_for(game) is some(:next(deduction)) {
-    told = explain(:next(deduction), game.sheet.marks)
+    told = explain(:next(deduction), game.sheet)
     expect told.sentences.size >= deduction.chain.size
-    expect told.sentences.join(" ").ends_with(ending(deduction.fact))
+    is_crossed_out = deduction.fact is :wings(_) and game.crossed_axes(deduction.cell).size == 2
+    expect is_crossed_out or told.sentences.join(" ").ends_with(ending(deduction.fact))
+    if deduction.fact is :wings(axis) and is_crossed_out {
+      expect told.sentences
+        == ["You’ve ruled out the other two ways, so A’s wings are {axis.name}."]
+    }
+
     expect told.lettered.all(cell => game.sheet.marks.has(cell))
     expect told.letter_of(deduction.cell) == "A"
 
-    var listener = Listener { bats: game.puzzle.answer.bats, lettered: told.lettered }
-    for sentence in told.sentences {
-      is_true = listener.believes(sentence)
-      expect (sentence, is_true) == (sentence, true)
+    crosses = game.sheet.crosses
+    var listener = Listener {
+      bats: game.puzzle.answer.bats,
+      lettered: told.lettered,
+      ruled_out: crosses,
     }
 
-    expect told.crosses == listener.ruled_out
+    for sentence in told.sentences {
+      is_news = listener.is_news(sentence, game.sheet.limits)
+      is_true = listener.believes(sentence)
+      expect (sentence, is_true, is_news) == (sentence, true, true)
+    }
+
+    expect crosses + told.crosses == listener.ruled_out
     game.play(deduction.cell, move_for(deduction.fact))
   }
 
@@ -88,6 +102,24 @@ test "so is every hint on any night, whichever right facts came first" (date: Da
   expect_true_hints(game)
 }
 
+test "hints go on from any right notes and crosses, and never repeat one" (date: Date, seed: u32) {
+  set_time_limit(240s)
+  var rng = random.new(seed)
+  id = rng.choice(course() + [RoostId.nightly(date)]) else panic("the course is empty")
+  var game = Game(id.puzzle())
+  share = 0.6 * rng.float()
+  for cell, bat in copy game.puzzle.answer.bats {
+    (lower, upper) = (Wave.of(bat.wave - rng.below(3)), Wave(bat.wave + rng.below(3)))
+    if rng.chance(share) { game.play(cell, :set_limit(:lower, lower)) }
+    if rng.chance(share) { game.play(cell, :set_limit(:upper, upper)) }
+    for axis in Axis.all {
+      if axis != bat.wings and rng.chance(share) { game.play(cell, :toggle_cross(axis)) }
+    }
+  }
+
+  expect_true_hints(game)
+}
+
 // The pin was taken before hints knew of notes or crosses.
 test "with no notes or crosses, every hint of the course keeps its bats and its words" {
   set_time_limit(300s)
@@ -95,7 +127,7 @@ test "with no notes or crosses, every hint of the course keeps its bats and its 
   for id in course() {
     var game = Game(id.puzzle())
     while hint_for(game) is some(:next(deduction)) {
-      told = explain(:next(deduction), game.sheet.marks)
+      told = explain(:next(deduction), game.sheet)
       for cell in told.lettered { transcript.add("{cell.q},{cell.r} ") }
       transcript.add(told.sentences.join(" "))
       game.play(deduction.cell, move_for(deduction.fact))
@@ -111,7 +143,7 @@ test "a hint's first words say which fact to look for, and a mistake is named fo
     == ["You can work out when bat A leaves."]
   expect nudge(:mistake(cell, :wave)).sentences
     == ["Something that you’ve marked on bat A isn’t right."]
-  expect explain(:mistake(cell, :wings), Marks()).sentences == ["A’s wings don’t open that way."]
-  expect explain(:mistake(cell, :cross), Marks()).sentences
+  expect explain(:mistake(cell, :wings), Sheet {}).sentences == ["A’s wings don’t open that way."]
+  expect explain(:mistake(cell, :cross), Sheet {}).sentences
     == ["You’ve ruled out the way that A’s wings really open."]
 }

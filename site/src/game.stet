@@ -1,7 +1,7 @@
 // A puzzle that's being played.
 import json { Json }
 import ./comb { Axis, Cell }
-import ./limits { Bound, Limits }
+import ./limits { Bound, Limits, leaves_within }
 import ./marks { Mark, Marks, are_complete, fits, mark_of }
 import ./puzzle { Puzzle }
 import ./roost { Roost, Wave }
@@ -18,6 +18,13 @@ pub data Sheet {
 }
 
 pub Sheet is Json
+
+// Whether every mark, note and cross on it is right.
+pub spec fn Sheet.is_true_of(self, roost: Roost) -> Bool {
+  fits(roost, @marks)
+    and leaves_within(roost, @limits)
+    and every cross in @crosses { roost.bats.get(cross.cell)?.wings != cross.axis }
+}
 
 pub type Move =
   | set_wave(Wave?)

@@ -1,13 +1,14 @@
 // Finds the easiest thing that the player could work out next.
 import ./comb { Cell }
-import ./game { Cross, Game, Move }
+import ./game { Cross, Game, Move, Sheet }
 import ./limits { Bound, leaves_within }
 import ./marks { Fact, Marks, fits }
-import ./notes { Inference, infer, notes_from }
-import ./roost { Roost }
+import ./notes { Inference, Notes, Time, allows, infer, notes_from }
+import ./roost { Roost, wave_limit }
 import ./solver { think_once }
 
-// A fact about one bat, and the inferences that lead to it from what's written.
+// A fact about one bat, and the inferences that lead to it from what's written. There are none if
+// two crosses have left its wings one way.
 pub data Deduction { cell: Cell, fact: Fact, chain: List<Inference> }
 
 pub type Slip = wave | limit(Bound) | wings | cross
@@ -34,11 +35,14 @@ pub fn hint_for(game: Game) -> Hint? {
     not is_wrong(game, cell, :cross) or result is some(:mistake(_, _))
   }
 
+  // So nothing new is built on anything wrong, and a sheet that's all right has no mistake.
+  claim game.sheet.is_true_of(game.puzzle.answer) == (result is not some(:mistake(_, _)))
+
   // It never gives a fact that's already written.
   claim if result is some(:next(it)) { is_missing(it.fact, game.sheet.marks, it.cell) }
 
   if find_mistake(game) is some((cell, slip)) { return :mistake(cell, slip) }
-  :next(try easiest_deduction(game.sheet.marks))
+  :next(try easiest_deduction(game.sheet))
 }
 
 spec fn is_true(fact: Fact, roost: Roost, cell: Cell) -> Bool {
@@ -81,54 +85,70 @@ fn find_mistake(game: Game) -> (Cell, Slip)? {
   none
 }
 
-fn easiest_deduction(marks: Marks) -> Deduction? {
+// All that the player has written, for a hint to start from.
+pub fn starting_notes(sheet: Sheet) -> Notes {
   claim every roost: Roost {
-    if fits(roost, marks) and result is some(it) { is_true(it.fact, roost, it.cell) }
+    if sheet.is_true_of(roost) { allows(result, roost) }
   }
 
-  claim if result is some(it) { is_missing(it.fact, marks, it.cell) }
+  var notes = notes_from(sheet.marks)
+  for cell, limits in sheet.limits {
+    notes[cell].earliest = Time(limits.lower)
+    notes[cell].latest = Time(limits.upper else wave_limit)
+  }
 
-  (cell, chain) = try shortest_chain(marks)
-  Deduction { cell, fact: try fact_after(marks, chain, cell), chain }
+  for cross in sheet.crosses { notes[cross.cell].axes.retain(axis => axis != cross.axis) }
+  notes
+}
+
+fn easiest_deduction(sheet: Sheet) -> Deduction? {
+  claim every roost: Roost {
+    if sheet.is_true_of(roost) and result is some(it) { is_true(it.fact, roost, it.cell) }
+  }
+
+  claim if result is some(it) { is_missing(it.fact, sheet.marks, it.cell) }
+
+  (cell, chain) = try shortest_chain(sheet)
+  Deduction { cell, fact: try fact_after(sheet, chain, cell), chain }
 }
 
 // Thinks until something new is known, and then picks the bat that takes the least explaining. That
 // can take more rounds than the setter allowed, since the player's own facts change what a round
 // does.
-fn shortest_chain(marks: Marks) -> (Cell, List<Inference>)? {
-  var notes = notes_from(marks), thoughts = List<Inference>()
+fn shortest_chain(sheet: Sheet) -> (Cell, List<Inference>)? {
+  var notes = starting_notes(sheet), thoughts = List<Inference>()
   loop {
+    cells = sheet.marks.keys().filter(cell => notes[cell].mark() != sheet.marks[cell])
+    chains = cells.map(cell => (cell, essentials(sheet, thoughts, cell)))
+    if not chains.is_empty() { return chains.min_by(((_, chain)) => chain.size) }
     round = think_once(edit notes)
     if round.is_empty() { return none }
     thoughts.append(round)
-    cells = marks.keys().filter(cell => notes[cell].mark() != marks[cell])
-    chains = cells.map(cell => (cell, essentials(marks, thoughts, cell)))
-    if not chains.is_empty() { return chains.min_by(((_, chain)) => chain.size) }
   }
 }
 
 // Leaves out each inference that this bat's new fact doesn't depend on.
-fn essentials(marks: Marks, thoughts: [Inference], cell: Cell) -> List<Inference> {
+fn essentials(sheet: Sheet, thoughts: [Inference], cell: Cell) -> List<Inference> {
   var chain: List<Inference> = thoughts
   for i in reverse 0..thoughts.size {
     dropped = chain.remove(i)
-    if fact_after(marks, chain, cell) is none { chain.insert(i, dropped) }
+    if fact_after(sheet, chain, cell) is none { chain.insert(i, dropped) }
   }
 
   chain
 }
 
 // What these inferences show about a bat that isn't written on it yet.
-fn fact_after(marks: Marks, chain: [Inference], cell: Cell) -> Fact? {
+fn fact_after(sheet: Sheet, chain: [Inference], cell: Cell) -> Fact? {
   claim every roost: Roost {
-    if fits(roost, marks) and result is some(fact) { is_true(fact, roost, cell) }
+    if sheet.is_true_of(roost) and result is some(fact) { is_true(fact, roost, cell) }
   }
 
-  claim if result is some(fact) { is_missing(fact, marks, cell) }
+  claim if result is some(fact) { is_missing(fact, sheet.marks, cell) }
 
-  var notes = notes_from(marks)
+  var notes = starting_notes(sheet)
   for inference in chain { infer(edit notes, inference) }
-  (written, known) = (try marks.get(cell), (try notes.get(cell)).mark())
+  (written, known) = (try sheet.marks.get(cell), (try notes.get(cell)).mark())
   if written.wave is none and known.wave is some(wave) { return :wave(wave) }
   if written.wings is none and known.wings is some(axis) { return :wings(axis) }
   none

@@ -1,6 +1,6 @@
 import random
 import ./catalog { Level, RoostId, course, lesson_roosts, roosts_of }
-import ./comb { cells_within }
+import ./comb { Axis, cells_within }
 import ./grow { grow_roost }
 import ./marks { Mark }
 import ./puzzle { Puzzle }
@@ -33,6 +33,13 @@ test "a mistake is pointed out before anything else" {
     game.play(cell, move)
     expect hint_for(game) == :mistake(cell, slip)
   }
+}
+
+test "there's a hint when all that's left is the way that two crosses leave" {
+  var game = pair()
+  game.play(free, :set_wave(1))
+  for axis in [Axis.rising, :falling] { game.play(waiting, :toggle_cross(axis)) }
+  expect hint_for(game) == :next(Deduction { cell: waiting, fact: :wings(:level), chain: [] })
 }
 
 // Plays a roost by its hints, and returns the most inferences that any of them took.
@@ -88,5 +95,5 @@ test "a fact is found whenever one follows, however many rounds that takes" (see
   }
 
   stuck = solve(shown)
-  expect (easiest_deduction(stuck) is none) == (solve(stuck, depth: 1000) == stuck)
+  expect (easiest_deduction(Sheet { marks: stuck }) is none) == (solve(stuck, depth: 1000) == stuck)
 }

@@ -3,14 +3,21 @@
 import ./comb { Axis, Cell }
 import ./game { Cross }
 import ./helpers { blocks }
+import ./limits { Limits }
 import ./roost { Bat }
 
-// `ruled_out` has the wings that the sentences so far have said can't be.
+// `ruled_out` has the wings that the player or the sentences so far have said can't be.
 pub data Listener { bats: Map<Cell, Bat>, lettered: List<Cell>, ruled_out: List<Cross> = [] }
 
 // Whether the sentence is true. One of a kind that it doesn't know counts as false.
 pub fn Listener.believes(edit self, sentence: Str) -> Bool {
   plain = sentence.replace("’s", "").replace(". So ", ", so ").replace(".", "")
+  if plain.strip_prefix("You’ve ruled out the other two ways, so ") is some(outcome) {
+    cell = @cell_of(outcome)
+    return Axis.all.count(axis => @ruled_out.has(Cross { cell, axis })) == 2
+      and @is_true("So {outcome}")
+  }
+
   if plain.cut_text(", so ") is (reason, some(outcome)) {
     subject = reason.words().list().first_where(word => word.size == 1) else return false
     return @is_true(reason) and @is_true(outcome.replace("it leaves", "{subject} leaves"))
@@ -21,6 +28,22 @@ pub fn Listener.believes(edit self, sentence: Str) -> Bool {
   (cell, axis) = (@cell_of(bat), Axis.from_name(name) else return false)
   @ruled_out.push(Cross { cell, axis })
   @bats[cell].wings != axis and @is_true_objection(reason, cell, axis)
+}
+
+// Whether the sentence ends in something that the crosses and these notes don't already say.
+pub fn Listener.is_news(self, sentence: Str, noted: Map<Cell, Limits>) -> Bool {
+  plain = sentence.replace("’s", "").replace(". So ", ", so ").replace(".", "").replace(":", "")
+  if plain.words().list() is [bat, "wings", "can’t", "be", name, ..] {
+    return not @ruled_out.any(cross => cross.cell == @cell_of(bat) and cross.axis.name == name)
+  }
+
+  (reason, some(outcome)) = plain.cut_text(", so ") else return true
+  words = outcome.words().list()
+  [bat, "leaves", ..] = words else return true
+  subject = if bat == "it" { reason.words().list().first_where(it => it.size == 1) } else { bat }
+  had = noted.get(@cell_of(subject else return false)) else return true
+  (first, last) = waves_of(words[2..]) else return false
+  first > had.lower or last < (had.upper else Int.max_value())
 }
 
 fn Listener.is_true(self, clause: Str) -> Bool {
@@ -71,13 +94,16 @@ fn Listener.is_true_objection(self, reason: Str, cell: Cell, axis: Axis) -> Bool
 }
 
 fn Listener.leaves(self, cell: Cell, when: [Str]) -> Bool {
-  wave = @bats[cell].wave
+  waves_of(when) is some((first, last)) and first <= @bats[cell].wave <= last
+}
+
+fn waves_of(when: [Str]) -> (Int, Int)? {
   match when {
-    ["in", "wave", only] => wave == number(only)
-    ["in", "wave", first, "or", "later"] => wave >= number(first)
-    ["by", "wave", last] => wave <= number(last)
-    ["in", "one", "of", "waves", first, "to", last] => number(first) <= wave <= number(last)
-    else => false
+    ["in", "wave", only] => (number(only), number(only))
+    ["in", "wave", first, "or", "later"] => (number(first), Int.max_value())
+    ["by", "wave", last] => (1, number(last))
+    ["in", "one", "of", "waves", first, "to", last] => (number(first), number(last))
+    else => none
   }
 }
 
