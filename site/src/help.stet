@@ -33,9 +33,15 @@ pub view Help(on.close) {
       <li>"Wings are always given if another direction would mean the same wave."</li>
       <li>"Each roost has one answer, and you never need to guess."</li>
     </ul>
+    <p>
+      "Until you know a bat’s wave, you can make a " <b>"note"</b> ". Press " <b>"Not before"</b>
+      " (key N) or " <b>"By"</b> " (key B), and then a number. “3+” means wave 3 or later, “≤5” "
+      "means by wave 5, and “3–5” means both. Note the same limit again to take it off. Warnings "
+      "count your notes, and hints start from your notes and the wings that you’ve ruled out."
+    </p>
     <details>
       <summary>"Keyboard"</summary>
-      <p>"The arrows pick a bat, and a digit gives it a wave."</p>
+      <p>"The arrows pick a bat, and a digit gives it a wave, or a limit after N or B."</p>
       <shortcuts.Sheet commands={listed_commands}/>
     </details>
   </Modal>

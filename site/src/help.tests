@@ -10,3 +10,12 @@ test "the help opens, draws its example and closes" with test_tabs {
   tab.click("Close")
   expect tab.count(css("figure")) == 0
 }
+
+test "the help explains notes, and lists their keys" with test_tabs {
+  tab = open_tab("/")
+  tab.click("How to play")
+  expect tab.screen().contains("Press Not before (key N) or By (key B), and then a number.")
+  tab.click("Keyboard")
+  rows = tab.texts(css("details dl")).join(" ")
+  expect rows.contains("Not before N") and rows.contains("By B")
+}
