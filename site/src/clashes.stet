@@ -55,14 +55,14 @@ pub fn clash_at(sheet: Sheet, cell: Cell) -> Clash? {
   own = limits_at(sheet, cell)
   (on_left, on_right) = (limits_at(sheet, left), limits_at(sheet, right))
   if own.upper is some(upper) {
-    if on_left.lower >= upper { return :blocked(left) }
-    if on_right.lower >= upper { return :blocked(right) }
+    if marks.has(left) and on_left.lower >= upper { return :blocked(left) }
+    if marks.has(right) and on_right.lower >= upper { return :blocked(right) }
   }
 
-  should_leave = 1 + max(try on_left.upper, try on_right.upper)
-  if own.lower <= should_leave { return none }
+  last_to_go = max(try on_left.upper, try on_right.upper)
+  if own.lower <= last_to_go or own.lower == last_to_go + 1 { return none }
   is_exact = wave_at(marks, left) is not none and wave_at(marks, right) is not none
-  if is_exact { :lingers(should_leave) } else { :lingers_past(should_leave) }
+  if is_exact { :lingers(last_to_go + 1) } else { :lingers_past(last_to_go + 1) }
 }
 
 // What each kind of clash says about the sheet.

@@ -105,7 +105,8 @@ pub fn Game.new(take puzzle: Puzzle, saved: Sheet = Sheet {}) -> Game {
   })
 
   wave_count = puzzle.answer.wave_count()
-  limits = saved.limits.filter((cell, noted) => {
+  var limits = saved.limits
+  limits.retain((cell, noted) => {
     marks.get(cell) is some(mark) and mark.wave is none and noted.can_be_noted(wave_count)
   })
 
@@ -121,7 +122,11 @@ pub proof fn comes_back_from_its_sheet(game: Game) {
 
   blank = Game(game.puzzle).sheet
   prove every cell: Cell { blank.marks.get(cell) == game.puzzle.clues.get(cell) }
-  prove blank.marks == game.puzzle.clues and blank.crosses.is_empty()
+  prove blank.marks == game.puzzle.clues and blank.crosses.is_empty() and blank.limits.is_empty()
+  again = Game(game.puzzle, saved: game.sheet).sheet
+  prove every cell: Cell { again.limits.get(cell) == game.sheet.limits.get(cell) }
+  prove every cell: Cell { again.marks.get(cell) == game.sheet.marks.get(cell) }
+  prove again.marks == game.sheet.marks and again.limits == game.sheet.limits
 }
 
 pub fn Game.mark(self, cell: Cell) -> Mark { @sheet.marks.get(cell) else Mark {} }

@@ -66,6 +66,9 @@ pub fn Progress.play(edit self, slug: Str, puzzle: Puzzle, cell: Cell, move: Mov
   if not game.is_solved() {
     game.play(cell, move)
     @record(slug, game)
+    spec kept = @game(slug, puzzle).sheet
+    prove kept == game.sheet
+    prove game.sheet.marks == kept.marks and game.sheet.limits == kept.limits
   }
 
   Step { before, after: game.sheet }
