@@ -120,6 +120,7 @@ pub proof fn comes_back_from_its_sheet(game: Game) {
   // Nor is anything lost by not saving a game that's untouched.
   claim if game.is_untouched() { Game(game.puzzle).sheet == game.sheet }
 
+  // Two Maps are equal if they agree at every key.
   blank = Game(game.puzzle).sheet
   prove every cell: Cell { blank.marks.get(cell) == game.puzzle.clues.get(cell) }
   prove blank.marks == game.puzzle.clues and blank.crosses.is_empty() and blank.limits.is_empty()

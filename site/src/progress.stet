@@ -66,6 +66,8 @@ pub fn Progress.play(edit self, slug: Str, puzzle: Puzzle, cell: Cell, move: Mov
   if not game.is_solved() {
     game.play(cell, move)
     @record(slug, game)
+
+    // Sheets that are equal may list their bats in different orders, so this takes them apart.
     spec kept = @game(slug, puzzle).sheet
     prove kept == game.sheet
     prove game.sheet.marks == kept.marks and game.sheet.limits == kept.limits
