@@ -30,14 +30,15 @@ These are proved, for every roost and not just those on the list. A roost here i
 - **A puzzle has exactly one answer.** In one from the setter, either the solver finds it with no guessing, or all the wings are shown and there's only counting to do.
 - **Wings that the order of departure can't reveal are given.** If any bats could be turned, and every bat would still leave in the same wave, then those bats show their wings.
 - **Clues can't be changed,** by a move or by a saved game.
-- **A move does what it says, and no more.** It changes no other bat, and setting a bat's number leaves its wings alone, and the other way round. Wings are never both chosen and ruled out, even in a saved game.
+- **A move does what it says, and no more.** It changes no other bat, and setting a bat's number or noting a limit leaves its wings and crosses alone, and the other way round. Wings are never both chosen and ruled out, even in a saved game.
+- **A note's upper limit is always above its lower one, and no bat has both a note and a number,** even in a saved game, which keeps just the notes that could have been played. Limits cross, meet and replace a number as **Notes** says. That choosing the same limit again takes it off is only tested.
 - **A game is won just when every bat has both facts right.**
-- **Recording a game keeps its marks and crosses,** and changes no other roost's. Only a win adds a roost to the solved ones, and recording never takes one off.
-- **A move keeps the numbers and wings that are saved on every other bat,** even if another tab wrote them. Undo and Redo change nothing unless the saved game is the one that they start from.
+- **Recording a game keeps its marks, notes and crosses,** and changes no other roost's. Only a win adds a roost to the solved ones, and recording never takes one off.
+- **A move keeps the numbers, notes and wings that are saved on every other bat,** even if another tab wrote them. Undo and Redo change nothing unless the saved game is the one that they start from.
 - **No unfinished night is left out.** The nights that are found for the list are just those, other than tonight, that are begun and have never been solved, with the latest first. Drawing them is only tested.
 - **The roost that's offered next is unsolved,** and there's one until the lessons and the numbered roosts are all solved. After a numbered roost or a night, it's a lesson only if all 72 are solved. Which of those left comes first is only tested.
-- **The red warning is never a false alarm.** If all your marks could be true, no bat is flagged, and the reason that's found for a flag is always true. A bat is always flagged if it and a neighbor aim their wings at each other, if a bat at its wingtip leaves no sooner than it does, or if its blockers have numbers and its own is wrong for them. A full board is either won or has a bat flagged.
-- **A hint never gives a wrong fact or one that's already written, and never calls a right mark wrong.** While a number, wings or a cross is wrong, it points out a mistake instead. No step of its reasoning rules out the answer.
+- **The red warning is never a false alarm.** If all your marks and notes could be true, no bat is flagged, and the reason that's found for a flag is always true. A bat is always flagged if it and a neighbor aim their wings at each other, if the lower limit of a bat at its wingtip is at or above its own upper one, if its own lower limit is more than one above both wingtips' upper ones, or if its blockers have numbers and its own is wrong for them. A full board is either won or has a bat flagged.
+- **A hint never gives a wrong fact or one that's already written, and never calls a right mark or limit wrong.** It points out a mistake just when a number, a note, wings or a cross is wrong, so it never builds on one. No step of its reasoning rules out the answer.
 
 The four lessons are drawn by hand, and are checked at run time, as each is opened, for one answer and for hidden wings. One that failed would panic, so a test opens them all.
 
@@ -47,7 +48,8 @@ The proofs stop at these, which are only tested:
 - That a name keeps its puzzle. Every roost on the list is pinned, and eight nights, and four of those are read back from the page.
 - That the puzzles are worth playing: crowded, of four waves or more, and different each night. Every night of 2027 is tried for its waves and for repeats. Small random puzzles are tried for a needless clue, but a few nights do have one, such as February 26, 2029.
 - That there's always a hint to give, and the words of hints and warnings. Every roost on the list, and some random nights, are played by their hints, and each sentence is read back and compared with the answer.
-- All that the page draws and does: which bats show the warning, the list, the pad, keys, dragging, Undo, the browser's storage and the message when it can't be read, two tabs at once, the layout, addresses and the order of the flight.
+- That a hint starts from your notes and crosses, and repeats none of them. Roosts with random right ones are played in the same way. With none, every hint of the lessons and the numbered roosts is pinned.
+- All that the page draws and does: which bats show the warning, how a note is shown, the list, the pad, keys, dragging, Undo, the browser's storage and the message when it can't be read, two tabs at once, the layout, addresses and the order of the flight.
 - That the wingtips keep clear of the header, and that no scenery shows behind a bat. The scripts in test/ look at Chromium's pixels, for a few roosts and windows.
 
 Otherwise, the colors and the motion of the flight were only checked by eye.
@@ -77,9 +79,9 @@ Otherwise, the colors and the motion of the flight were only checked by eye.
 | Job | Files |
 |-|-|
 | The rule | comb, roost, marks |
-| Solving | notes has the inferences, which solver and hints are both made of. explain puts them in words |
+| Solving | notes has the solver's own notes and its inferences, which solver and hints are both made of. explain puts them in words |
 | Making puzzles | grow, setter, puzzle, lessons, sketch, catalog |
-| Playing | game, clashes, progress, steering |
+| Playing | game, limits (the player's notes), clashes, progress, steering |
 | The page's state | session, address, coach, dusk, keys, dragging |
 | The picture | board, bat, branches, flight, sky, layout |
 | Around it | app, panel, pad, finale, picker, help, modal, labels |
