@@ -20,6 +20,15 @@ Until you know a bat's wave, you can note its limits. **Not before** or **By** m
 - The red warning counts notes. A number is both of a bat's limits, and an empty cell counts as 0.
 - A hint starts from your notes and crosses, and has no step that they already say. A note that excludes the bat's real wave is a mistake, and Take it off removes only the wrong limit.
 
+## Going back
+
+A hint about a mistake also offers **Go back 3 moves**, or however many it takes. That puts the roost back as it last stood with no wrong number, note, wings or cross, so right moves since then go too.
+
+- A move that you've undone isn't counted, and nor is a press that changed nothing.
+- It closes the hint, and picks the bat of the earliest move that it took back.
+- It's saved at once and doesn't ask first, since it's one step for Undo and Redo.
+- The button isn't there if something has been wrong ever since you opened or reloaded the roost, or since another tab changed it.
+
 ## The rules that it keeps
 
 These are proved, for every roost and not just those on the list. A roost here is one of at most 99 waves, and the largest on the page has 61 cells.
