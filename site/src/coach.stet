@@ -48,6 +48,11 @@ fn follow(hint: Hint) {
   close()
 }
 
+fn go_back() {
+  session.go_back()
+  close()
+}
+
 table offer(is_explained: Bool, is_mistake: Bool) -> Str {
   false | false => "Show me why"
   false | true  => "Show me what"
@@ -57,6 +62,7 @@ table offer(is_explained: Bool, is_mistake: Bool) -> Str {
 
 pub view HintCard() {
   given = @advice else return
+  is_mistake = given.hint is :mistake(_, _)
 
   <div class="hint">
     <ol class.single={given.words.sentences.size == 1}>
@@ -64,8 +70,11 @@ pub view HintCard() {
     </ol>
     <div class="row">
       <button class="primary" autofocus on.click={tell_more()}>
-        {offer(given.is_explained, given.hint is :mistake(_, _))}
+        {offer(given.is_explained, is_mistake)}
       </button>
+      if is_mistake and session.moves_astray is some(count) {
+        <button on.click={go_back()}>"Go back {count.with_noun("move", "moves")}"</button>
+      }
       <button class="ghost" on.click={close()}><Icon name={icons.x}/>"Close hint"</button>
     </div>
   </div>

@@ -85,7 +85,8 @@ pub fn Progress.start_over(edit self, slug: Str, puzzle: Puzzle) -> Step {
   Step { before, after: blank.sheet }
 }
 
-// Goes from one sheet to another, as Undo and Redo do, unless the game has moved on from the first.
+// Goes from one sheet to another, as Undo, Redo and Go back do, unless the game has moved on from
+// the first.
 pub fn Progress.retrace(edit self, slug: Str, puzzle: Puzzle, step: Step) -> Bool {
   claim result == ((old @game(slug, puzzle)).sheet == step.before)
   claim result or identical(self, old self)

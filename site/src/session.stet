@@ -5,6 +5,7 @@ import widgets/toasts
 import ./address
 import ./clashes { all_clashes }
 import ./comb { Axis, Cell }
+import ./detour { Position }
 import ./game { Move, Sheet }
 import ./limits { Bound }
 import ./progress { Progress, Step }
@@ -27,19 +28,23 @@ pub var selected = @puzzle.clues.keys()[0]
 // The limit that the next number will be, while Not before or By is pressed.
 pub var noting: Bound? = none
 
-var history = History<Sheet>.new()
+var history = History<Position>.new()
 
-// The sheet that the history leads up to. If another tab has changed the game since, Undo here
+// What the history leads up to. If another tab has changed the game since, Undo or Go back here
 // would wipe out its moves.
-var last_sheet = Sheet {}
+var position = Position {}
 
 pub live progress = @saved.value
 pub live game = @progress.game(@id.slug(), @puzzle)
 pub live is_solved = @game.is_solved()
 pub live clashes = all_clashes(@game.sheet)
 pub live wave_count = @puzzle.answer.wave_count()
-pub live can_undo = @history.can_undo() and @game.sheet == @last_sheet
-pub live can_redo = @history.can_redo() and @game.sheet == @last_sheet
+live is_up_to_date = @game.sheet == @position.sheet
+pub live can_undo = @history.can_undo() and @is_up_to_date
+pub live can_redo = @history.can_redo() and @is_up_to_date
+
+// How many moves Go back would take back, if it can.
+pub live moves_astray = if @is_up_to_date { @position.detour?.move_count } else { none }
 
 task follow_address {
   restart on address.wanted_roost
@@ -47,7 +52,7 @@ task follow_address {
   @id = address.wanted_roost
   @selected = @puzzle.clues.keys()[0]
   @noting = none
-  @history.clear()
+  forget_moves()
 }
 
 task tell_of_loss {
@@ -119,28 +124,49 @@ pub fn start_over() {
   remember(change_save(it => it.start_over(slug, open)))
 }
 
+// Like Start over, this is one more step that Undo can take back.
+pub fn go_back() {
+  detour = copy @position.detour else return
+  if retrace_to(detour.start) {
+    remember(Step { before: @position.sheet, after: detour.start })
+    select(detour.cell)
+  }
+}
+
 fn remember(step: Step) {
-  if step.before != @last_sheet { @history.clear() }
-  if step.after != step.before { @history.record(step.before) }
-  @last_sheet = step.after
+  if step.before != @position.sheet {
+    forget_moves()
+    @position.sheet = step.before
+  }
+
+  if step.after != step.before {
+    @history.record(@position)
+    @position = @position.after(step.after, @selected, @puzzle.answer)
+  }
+}
+
+fn forget_moves() {
+  @history.clear()
+  @position = Position {}
 }
 
 pub fn undo() {
-  var sheet = copy @last_sheet
-  if not @is_solved and @history.undo(edit sheet) { retrace_to(sheet) }
+  var earlier = copy @position
+  if not @is_solved and @history.undo(edit earlier) and retrace_to(earlier.sheet) {
+    @position = earlier
+  }
 }
 
 // A solved roost has something to redo only if Undo has gone back past its Start over.
 pub fn redo() {
-  var sheet = copy @last_sheet
-  if @history.redo(edit sheet) { retrace_to(sheet) }
+  var later = copy @position
+  if @history.redo(edit later) and retrace_to(later.sheet) { @position = later }
 }
 
-fn retrace_to(sheet: Sheet) {
-  (slug, open, step) = (@id.slug(), @puzzle, Step { before: @last_sheet, after: sheet })
-  if change_save(it => it.retrace(slug, open, step)) {
-    @last_sheet = sheet
-  } else {
-    @history.clear()
-  }
+// Saves this sheet in place of the position's. Returns false if another tab has changed the game.
+fn retrace_to(sheet: Sheet) -> Bool {
+  (slug, open, step) = (@id.slug(), @puzzle, Step { before: @position.sheet, after: sheet })
+  is_saved = change_save(it => it.retrace(slug, open, step))
+  if not is_saved { forget_moves() }
+  is_saved
 }

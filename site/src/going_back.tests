@@ -1,0 +1,180 @@
+// Go back, as it's played on the page.
+import test_tabs { BrowserTab, css, open_tab, wait }
+import ./player { bat, drawn, first_lesson, number, type_on, wave_shown }
+
+with test_tabs
+
+// Three bats of the first lesson, as (q, r). Their waves are 3, 1 and 2.
+const bat_q = (3, 1)
+const bat_s = (1, 2)
+const bat_r = (2, 2)
+
+fn write(tab: BrowserTab, moves: [((Int, Int), Int)]) {
+  number(tab, moves.map((((q, r), wave)) => (q, r, wave)))
+}
+
+// The first lesson's numbers and notes, row by row.
+fn written(tab: BrowserTab) -> Text {
+  shown = first_lesson.map(((q, r, _)) => wave_shown(tab, q, r))
+  shown
+    .map(it => if it.is_empty() { Text(".") } else { it })
+    .chunks(3)
+    .map(row => row.join(""))
+    .join(" ")
+}
+
+fn is_picked(tab: BrowserTab, place: (Int, Int)) -> Bool {
+  tab.attribute(bat(place.0, place.1), "aria-pressed") == "true"
+}
+
+fn buttons(tab: BrowserTab) -> List<Text> { tab.texts(css(".hint button")) }
+
+// Asks for a hint, and returns the name of its Go back button.
+fn offer(tab: BrowserTab) -> Text? {
+  tab.click("Hint")
+  buttons(tab).first_where(name => name.starts_with("Go back"))
+}
+
+fn go_back(tab: BrowserTab, name: Str) {
+  expect offer(tab) == name
+  tab.click(name)
+}
+
+fn three_moves_astray() -> BrowserTab {
+  tab = open_tab("/")
+  write(tab, [(bat_s, 1), (bat_r, 3), (bat_q, 4), ((1, 0), 1)])
+  tab
+}
+
+test "Go back takes back every move since the mistake, picks its bat and is saved" {
+  tab = three_moves_astray()
+  expect not tab.screen().contains("Go back")
+  tab.click("Hint")
+  expect buttons(tab) == ["Show me what", "Go back 3 moves", "Close hint"]
+  expect tab.is_focused("Show me what")
+  tab.click("Show me what")
+  expect buttons(tab) == ["Take it off", "Go back 3 moves", "Close hint"]
+  expect tab.is_focused("Take it off")
+  tab.click("Go back 3 moves")
+  expect buttons(tab).is_empty() and is_picked(tab, bat_r)
+  expect written(tab) == "... ... .1." and tab.is_visible("1 of 9 bats awake")
+  tab.reload()
+  expect written(tab) == "... ... .1."
+}
+
+test "Go back is one step for Undo and Redo, and the moves before it are still there" {
+  tab = three_moves_astray()
+  go_back(tab, "Go back 3 moves")
+  tab.press("ctrl+z")
+  expect written(tab) == "1.. ..4 .13"
+  tab.click("Redo")
+  expect written(tab) == "... ... .1."
+  tab.click("Undo")
+  expect offer(tab) == "Go back 3 moves"
+  tab.click("Undo")
+  expect written(tab) == "... ..4 .13" and offer(tab) == "Go back 2 moves"
+}
+
+test "Go back stops short of a mistake that was mended, and isn't in a hint about something new" {
+  tab = open_tab("/")
+  write(tab, [(bat_r, 3), (bat_r, 2), (bat_s, 1)])
+  type_on(tab, bat_q.0, bat_q.1, "n 4")
+  expect written(tab) == "... ..4+ .12"
+  go_back(tab, "Go back 1 move")
+  expect written(tab) == "... ... .12"
+  tab.click("Hint")
+  expect buttons(tab) == ["Show me why", "Close hint"]
+}
+
+test "Go back goes past a mistake that was mended while another stood" {
+  tab = open_tab("/")
+  write(tab, [(bat_r, 3), (bat_s, 1), (bat_q, 2), (bat_r, 2)])
+  expect offer(tab) == "Go back 4 moves" and is_picked(tab, bat_q)
+  tab.click("Go back 4 moves")
+  expect written(tab) == "... ... ..." and is_picked(tab, bat_r) and tab.is_disabled("Start over")
+  tab.click("Roosts")
+  expect tab.count(css("a[data-status=unplayed]")) == 77
+}
+
+test "Go back counts no move that's undone, changed nothing or came before Start over" {
+  tab = open_tab("/")
+  write(tab, [(bat_r, 3), (bat_s, 1)])
+  tab.click("Undo")
+  type_on(tab, bat_q.0, bat_q.1, "n 1")
+  expect offer(tab) == "Go back 1 move"
+  for button in ["Close hint", "Start over"] { tab.click(button) }
+  write(tab, [(bat_q, 2)])
+  go_back(tab, "Go back 1 move")
+  expect written(tab) == "... ... ..." and is_picked(tab, bat_q)
+}
+
+test "there's no Go back for a mistake from before a reload" {
+  tab = open_tab("/")
+  write(tab, [(bat_r, 3)])
+  tab.reload()
+  write(tab, [(bat_s, 1)])
+  expect offer(tab) is none
+  for button in ["Show me what", "Take it off"] { tab.click(button) }
+  expect written(tab) == "... ... .1."
+  write(tab, [(bat_q, 2)])
+  go_back(tab, "Go back 1 move")
+  expect written(tab) == "... ... .1."
+}
+
+test "the key H still takes off just the one mistake" {
+  tab = open_tab("/?roost=lesson-3")
+  type_on(tab, 1, 0, "shift+l")
+  type_on(tab, 0, 1, "1 h")
+  expect buttons(tab) == ["Show me what", "Go back 2 moves", "Close hint"]
+  expect tab.count(css(".cross")) == 1
+  for _ in 0..2 { tab.press("h") }
+  expect tab.count(css(".cross")) == 0 and drawn(tab, 0, 1) == `1\`
+}
+
+test "Take it off is a move too, while another mistake is left" {
+  tab = three_moves_astray()
+  for _ in 0..3 { tab.press("h") }
+  go_back(tab, "Go back 4 moves")
+  expect written(tab) == "... ... .1." and is_picked(tab, bat_r)
+}
+
+test "there's no Go back once another roost has been opened" {
+  tab = three_moves_astray()
+  for button in ["Roosts", "Nook 1"] { tab.click(button) }
+  tab.back()
+  expect written(tab) == "1.. ..4 .13" and offer(tab) is none
+}
+
+test "Go back never takes back another tab's moves" {
+  (one, two) = (three_moves_astray(), open_tab("/"))
+  write(two, [((2, 0), 1)])
+  wait(1s)
+  expect offer(one) is none
+  write(one, [((3, 0), 2)])
+  expect offer(one) is none
+  two.click("Start over")
+  write(two, [(bat_s, 1)])
+  wait(1s)
+  write(one, [(bat_q, 2)])
+  go_back(one, "Go back 1 move")
+  wait(1s)
+  for tab in [one, two] { expect written(tab) == "... ... .1." }
+}
+
+test "Go back changes nothing in a tab that slept through another's moves" {
+  (tab, other) = (three_moves_astray(), open_tab("/", browser: "other"))
+  write(other, [(bat_r, 3), ((2, 0), 1)])
+  tab.store(:local, "progress", other.stored(:local, "progress"), is_heard: false)
+  go_back(tab, "Go back 3 moves")
+  expect buttons(tab).is_empty() and written(tab) == ".1. ... ..3" and tab.is_disabled("Undo")
+  expect tab.stored(:local, "progress") == other.stored(:local, "progress")
+}
+
+test "a limit's button outlasts Go back, unless that picks another bat" {
+  tab = open_tab("/")
+  (first, is_kept) = each((bat_q, true), (bat_r, false))
+  write(tab, [(first, 1), (bat_q, 2)])
+  tab.click("By")
+  go_back(tab, "Go back 2 moves")
+  expect (tab.attribute("By", "aria-pressed") == "true") == is_kept
+}
