@@ -4,4 +4,10 @@ li { margin: 0; }
 li::marker { color: var(--hint); font-size: 0.85em; }
 .single { padding-left: 0; list-style: none; }
 
+.go-back { border: 1px solid var(--line); background: var(--tile); box-shadow: none; }
+.go-back:hover { background: var(--tile-hover); }
+
+/* This keeps its width as its name changes, or Go back would slide under the thumb. */
+.primary:has(+ .go-back) { min-width: 9em; }
+
 @media (max-width: 820px) { ol { max-height: 30dvh; overflow-y: auto; } }

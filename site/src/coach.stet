@@ -73,7 +73,9 @@ pub view HintCard() {
         {offer(given.is_explained, is_mistake)}
       </button>
       if is_mistake and session.moves_astray is some(count) {
-        <button on.click={go_back()}>"Go back {count.with_noun("move", "moves")}"</button>
+        <button class="go-back" on.click={go_back()}>
+          "Go back {count.with_noun("move", "moves")}"
+        </button>
       }
       <button class="ghost" on.click={close()}><Icon name={icons.x}/>"Close hint"</button>
     </div>

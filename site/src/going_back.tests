@@ -178,3 +178,25 @@ test "a limit's button outlasts Go back, unless that picks another bat" {
   go_back(tab, "Go back 2 moves")
   expect (tab.attribute("By", "aria-pressed") == "true") == is_kept
 }
+
+test "the hint and the roost fit on a phone, and Go back keeps its place" {
+  set_time_limit(120s)
+  tab = open_tab("/?roost=canopy-24")
+  tab.resize(375, 667)
+  tab.press("3")
+  for _ in 0..11 { tab.click("Level") }
+  expect offer(tab) == "Go back 12 moves"
+  place = tab.bounding_box("Go back 12 moves")
+  for main_button in ["Show me what", "Take it off"] {
+    names: List<Text> = [main_button, "Go back 12 moves", "Close hint"]
+    expect names.all(name => not tab.overflows_horizontally(name))
+    for target in names + [css("header"), css(".board"), css(".hint ol")] {
+      box = tab.bounding_box(target)
+      expect box.x >= 0.0 and box.x + box.width <= 375.0
+      expect box.y >= 0.0 and box.y + box.height <= 667.0
+    }
+
+    expect tab.bounding_box("Go back 12 moves") == place
+    tab.click(main_button)
+  }
+}
