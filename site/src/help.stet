@@ -39,6 +39,10 @@ pub view Help(on.close) {
       "means by wave 5, and “3–5” means both. Note the same limit again to take it off. Warnings "
       "count your notes, and hints start from your notes and the wings that you’ve ruled out."
     </p>
+    <p>
+      "When a hint finds a mistake, " <b>"Go back"</b>
+      " takes back all your moves since the roost last had nothing wrong."
+    </p>
     <details>
       <summary>"Keyboard"</summary>
       <p>"The arrows pick a bat, and a digit gives it a wave, or a limit after N or B."</p>

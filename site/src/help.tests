@@ -19,3 +19,9 @@ test "the help explains notes, and lists their keys" with test_tabs {
   rows = tab.texts(css("details dl")).join(" ")
   expect rows.contains("Not before N") and rows.contains("By B")
 }
+
+test "the help mentions Go back" with test_tabs {
+  tab = open_tab("/")
+  tab.click("How to play")
+  expect tab.screen().contains("When a hint finds a mistake, Go back takes back all your moves")
+}
