@@ -1,4 +1,5 @@
 // Go back, as it's played on the page.
+import random
 import test_tabs { BrowserTab, css, open_tab, wait }
 import ./player { bat, drawn, first_lesson, number, type_on, wave_shown }
 
@@ -198,5 +199,66 @@ test "the hint and the roost fit on a phone, and Go back keeps its place" {
 
     expect tab.bounding_box("Go back 12 moves") == place
     tab.click(main_button)
+  }
+}
+
+// What R and S show, and the bat that was picked as they came to show it.
+data Scene { shown: List<Text>, picked: (Int, Int) }
+
+fn scene(tab: BrowserTab, picked: (Int, Int)) -> Scene {
+  Scene { shown: [bat_r, bat_s].map(((q, r)) => wave_shown(tab, q, r)), picked }
+}
+
+fn Scene.is_right(self) -> Bool { @shown[0] is "" | "2" | "2+" and @shown[1] is "" | "1" }
+
+type Press = one | two | note | erase | undo | redo | start_over | go_back | reload
+
+// The model keeps every scene since the roost was opened, and searches them from the end.
+test "Go back agrees with a plain list of the moves, whatever is pressed" (seed: u32) {
+  set_time_limit(240s)
+  var rng = random.new(seed)
+  tab = open_tab("/")
+  var scenes: List<Scene> = [scene(tab, bat_r)], undone = List<Scene>()
+  for _ in 0..20 {
+    picked = if rng.chance(0.5) { bat_r } else { bat_s }
+    press = Press.all[rng.below(if rng.chance(0.5) { 3 } else { Press.all.size })]
+    last_right = scenes.find_last_where(it => it.is_right())
+    count = scenes.size - 1 - (last_right else scenes.size - 1)
+    name: Text = if count == 1 { "Go back 1 move" } else { "Go back {count} moves" }
+    tab.press("h")
+    expect buttons(tab)[1] == if count == 0 { Text("Close hint") } else { name }
+    if press != :go_back or count == 0 { tab.press("escape") }
+    match press {
+      :one => type_on(tab, picked.0, picked.1, "1")
+      :two => type_on(tab, picked.0, picked.1, "2")
+      :note => type_on(tab, picked.0, picked.1, "n 2")
+      :erase => type_on(tab, picked.0, picked.1, "backspace")
+      :undo => {
+        tab.press("ctrl+z")
+        if scenes.size > 1 { undone.push(scenes.remove(scenes.size - 1)) }
+      }
+      :redo => {
+        tab.press("ctrl+y")
+        if undone.pop() is some(later) { scenes.push(later) }
+      }
+      :start_over => if tab.is_enabled("Start over") { tab.click("Start over") }
+      :go_back => if count > 0 {
+        tab.click(name)
+        expect scene(tab, picked).shown == scenes[scenes.size - 1 - count].shown
+        expect is_picked(tab, scenes[scenes.size - count].picked)
+      }
+      :reload => {
+        tab.reload()
+        scenes = [scenes[scenes.size - 1]]
+        undone.clear()
+      }
+    }
+
+    now = scene(tab, picked)
+    if now.shown != scenes[scenes.size - 1].shown {
+      expect press is not (:undo | :redo | :reload)
+      scenes.push(now)
+      undone.clear()
+    }
   }
 }
