@@ -14,6 +14,8 @@ pub data Position { sheet: Sheet = Sheet {}, detour: Detour? = none }
 
 // The position once a move at this cell has changed the sheet to this one.
 pub fn Position.after(self, sheet: Sheet, cell: Cell, answer: Roost) -> Position {
+  claim identical(result.sheet, sheet)
+
   if is_right(sheet, answer) { return Position { sheet } }
   if is_right(@sheet, answer) {
     return Position { sheet, detour: Detour { start: @sheet, cell, move_count: 1 } }
@@ -23,7 +25,41 @@ pub fn Position.after(self, sheet: Sheet, cell: Cell, answer: Roost) -> Position
 }
 
 fn is_right(sheet: Sheet, answer: Roost) -> Bool {
+  // This is just when a hint finds no mistake.
+  claim result == sheet.is_true_of(answer)
+
   fits(answer, sheet.marks)
-    and sheet.limits.all((cell, limits) => limits.allows(answer.wave_at(cell)))
+    and sheet.limits.all(
+      (cell, note) => answer.bats.get(cell) is some(bat) and note.allows(bat.wave)
+    )
     and sheet.crosses.all(cross => answer.bats.get(cross.cell)?.wings != cross.axis)
+}
+
+// Whether a position has the right detour after these moves, each of which is the sheet that it was
+// made on and its cell.
+spec fn Position.follows(self, moves: [(Sheet, Cell)], answer: Roost) -> Bool {
+  detour = @detour
+    else return @sheet.is_true_of(answer) or every move in moves { not move.0.is_true_of(answer) }
+
+  // That many moves ago nothing was wrong, and something has been wrong ever since.
+  first = moves.size - detour.move_count
+  0 <= first < moves.size
+    and identical(moves[first], (detour.start, detour.cell))
+    and detour.start.is_true_of(answer)
+    and not @sheet.is_true_of(answer)
+    and every later in first + 1..moves.size { not moves[later].0.is_true_of(answer) }
+}
+
+// The detour is right before any move, and each move keeps it so.
+pub proof fn detour_follows_the_moves(
+  position: Position,
+  moves: [(Sheet, Cell)],
+  sheet: Sheet,
+  cell: Cell,
+  answer: Roost,
+) {
+  claim Position { sheet }.follows([], answer)
+  claim if position.follows(moves, answer) {
+    position.after(sheet, cell, answer).follows(moves + [(position.sheet, cell)], answer)
+  }
 }

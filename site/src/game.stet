@@ -130,6 +130,29 @@ pub proof fn comes_back_from_its_sheet(game: Game) {
   prove again.marks == game.sheet.marks and again.limits == game.sheet.limits
 }
 
+// A sheet with nothing wrong opens with nothing wrong.
+pub proof fn stays_right(puzzle: Puzzle, saved: Sheet, opened: Sheet) {
+  claim if saved.is_true_of(puzzle.answer) and opened == Game(puzzle, saved: saved).sheet {
+    opened.is_true_of(puzzle.answer)
+  }
+
+  game = Game(puzzle, saved: saved)
+  if saved.is_true_of(puzzle.answer) and opened == game.sheet {
+    prove opened.marks == game.sheet.marks and opened.limits == game.sheet.limits
+    prove every cell: Cell { opened.marks.get(cell) == game.sheet.marks.get(cell) }
+    prove every cell, mark in opened.marks {
+      puzzle.clues.get(cell) is some(clue)
+        and mark == under(clue, saved.marks.get(cell) else Mark {})
+    }
+
+    prove every cell, mark in opened.marks {
+      puzzle.answer.bats.get(cell) is some(bat) and mark.is_true_of(bat)
+    }
+
+    prove every cell, _ in puzzle.answer.bats { opened.marks.has(cell) }
+  }
+}
+
 pub fn Game.mark(self, cell: Cell) -> Mark { @sheet.marks.get(cell) else Mark {} }
 
 pub fn Game.clue(self, cell: Cell) -> Mark { @puzzle.clues.get(cell) else Mark {} }

@@ -3,7 +3,7 @@ import json { Json }
 import time { Date }
 import ./catalog { RoostId, find_night }
 import ./comb { Cell }
-import ./game { Game, Move, Sheet, comes_back_from_its_sheet }
+import ./game { Game, Move, Sheet, comes_back_from_its_sheet, stays_right }
 import ./puzzle { Puzzle }
 
 // Both of these go by a roost's slug. One that has been solved stays so if it's played again.
@@ -91,8 +91,18 @@ pub fn Progress.retrace(edit self, slug: Str, puzzle: Puzzle, step: Step) -> Boo
   claim result == ((old @game(slug, puzzle)).sheet == step.before)
   claim result or identical(self, old self)
 
+  // The game then opens as the second sheet does, and has nothing wrong if that has nothing wrong.
+  claim if result {
+    @game(slug, puzzle).sheet == Game(puzzle, saved: step.after).sheet
+  }
+
+  claim if result and step.after.is_true_of(puzzle.answer) {
+    @game(slug, puzzle).sheet.is_true_of(puzzle.answer)
+  }
+
   if @game(slug, puzzle).sheet != step.before { return false }
   @record(slug, Game(puzzle, saved: step.after))
+  proof stays_right(puzzle, step.after, @game(slug, puzzle).sheet)
   true
 }
 
