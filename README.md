@@ -43,11 +43,12 @@ These are proved, for every roost and not just those on the list. A roost here i
 - **A note's upper limit is always above its lower one, and no bat has both a note and a number,** even in a saved game, which keeps just the notes that could have been played. Limits cross, meet and replace a number as **Notes** says. That choosing the same limit again takes it off is only tested.
 - **A game is won just when every bat has both facts right.**
 - **Recording a game keeps its marks, notes and crosses,** and changes no other roost's. Only a win adds a roost to the solved ones, and recording never takes one off.
-- **A move keeps the numbers, notes and wings that are saved on every other bat,** even if another tab wrote them. Undo and Redo change nothing unless the saved game is the one that they start from.
+- **A move keeps the numbers, notes and wings that are saved on every other bat,** even if another tab wrote them. Undo, Redo and Go back change nothing unless the saved game is the one that they start from.
 - **No unfinished night is left out.** The nights that are found for the list are just those, other than tonight, that are begun and have never been solved, with the latest first. Drawing them is only tested.
 - **The roost that's offered next is unsolved,** and there's one until the lessons and the numbered roosts are all solved. After a numbered roost or a night, it's a lesson only if all 72 are solved. Which of those left comes first is only tested.
 - **The red warning is never a false alarm.** If all your marks and notes could be true, no bat is flagged, and the reason that's found for a flag is always true. A bat is always flagged if it and a neighbor aim their wings at each other, if the lower limit of a bat at its wingtip is at or above its own upper one, if its own lower limit is more than one above both wingtips' upper ones, or if its blockers have numbers and its own is wrong for them. A full board is either won or has a bat flagged.
 - **A hint never gives a wrong fact or one that's already written, and never calls a right mark or limit wrong.** It points out a mistake just when a number, a note, wings or a cross is wrong, so it never builds on one. No step of its reasoning rules out the answer.
+- **Go back leads to a roost with nothing wrong, and no further than it has to.** After any run of moves, its count reaches just to the last time that nothing was wrong, and its bat is that of the move made then. It has somewhere to go just when something is wrong and there was such a time. Which presses the page counts as moves is only tested.
 
 The four lessons are drawn by hand, and are checked at run time, as each is opened, for one answer and for hidden wings. One that failed would panic, so a test opens them all.
 
@@ -58,6 +59,7 @@ The proofs stop at these, which are only tested:
 - That the puzzles are worth playing: crowded, of four waves or more, and different each night. Every night of 2027 is tried for its waves and for repeats. Small random puzzles are tried for a needless clue, but a few nights do have one, such as February 26, 2029.
 - That there's always a hint to give, and the words of hints and warnings. Every roost on the list, and some random nights, are played by their hints, and each sentence is read back and compared with the answer.
 - That a hint starts from your notes and crosses, and repeats none of them. Roosts with random right ones are played in the same way. With none, every hint of the lessons and the numbered roosts is pinned.
+- That the Go back button shows that count and goes there, that undone moves are left out, and that one Undo brings everything back. Random games on the page are compared with a plain list of their moves, and a script goes back 1,000 moves in Chromium.
 - All that the page draws and does: which bats show the warning, how a note is shown, the list, the pad, keys, dragging, Undo, the browser's storage and the message when it can't be read, two tabs at once, the layout, addresses and the order of the flight.
 - That the wingtips keep clear of the header, and that no scenery shows behind a bat. The scripts in test/ look at Chromium's pixels, for a few roosts and windows.
 
@@ -73,6 +75,7 @@ Otherwise, the colors and the motion of the flight were only checked by eye.
 - A saved note is dropped whole if it couldn't have been played: if it's on an empty cell or beside a number, if its limits meet or cross, or if either isn't a wave on that roost's pad.
 - A bat with two ways ruled out and no wings is hinted at before any other new fact, since it takes the least explaining.
 - Start over doesn't ask first, since Undo takes it back.
+- Go back has no limit of its own, though Undo keeps only the last 1,000 steps. Take it off counts as a move, if it leaves another mistake.
 - A solved roost is locked until you start it over, and stays solved on the list after that. Undo can take back a Start over, and Redo is then offered even if the roost is solved.
 - A solved numbered roost leads on to the next unsolved numbered one, going round from Canopy 24 to Nook 1, and a night to the first. Once all 72 are solved, both lead to the first unsolved lesson. A lesson leads to the next unsolved roost of either kind.
 - Tonight's roost goes by the device's date, and a link can name any night.
@@ -90,7 +93,7 @@ Otherwise, the colors and the motion of the flight were only checked by eye.
 | The rule | comb, roost, marks |
 | Solving | notes has the solver's own notes and its inferences, which solver and hints are both made of. explain puts them in words |
 | Making puzzles | grow, setter, puzzle, lessons, sketch, catalog |
-| Playing | game, limits (the player's notes), clashes, progress, steering |
+| Playing | game, limits (the player's notes), clashes, detour (the way back from a mistake), progress, steering |
 | The page's state | session, address, coach, dusk, keys, dragging |
 | The picture | board, bat, branches, flight, sky, layout |
 | Around it | app, panel, pad, finale, picker, help, modal, labels |
