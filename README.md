@@ -33,33 +33,39 @@ A hint about a mistake also offers **Go back 3 moves**, or however many it takes
 
 These are proved, for every roost and not just those on the list. A roost here is one of at most 99 waves, and the largest on the page has 61 cells.
 
+The proofs cover the rules, and not the page that uses them. That each button and key does what it names, and that the outcome is saved in the browser and drawn, is only tested.
+
 - **A bat leaves exactly one wave after the last bat blocking it,** or in the first if nothing does. So each wave is just the bats that have room.
 - **No roost is deadlocked.** There's no group of bats in which each waits for another.
-- **Every night has a puzzle.** The setter always finishes and never panics, whatever its seed, and its roost is never empty. No bat of its puzzles shows both facts, and no numbered or nightly roost takes more than nine waves.
-- **A puzzle has exactly one answer.** In one from the setter, either the solver finds it with no guessing, or all the wings are shown and there's only counting to do.
+- **Every night has a puzzle.** The setter, which makes the numbered and nightly roosts, always finishes and never crashes. Its roosts are never empty and take at most nine waves, and none of their bats starts with both facts shown.
+- **A puzzle has exactly one answer.** A numbered or nightly one takes no guessing: either the program's own solver reasons it out, or all the wings are shown and there's only counting to do.
 - **Wings that the order of departure can't reveal are given.** If any bats could be turned, and every bat would still leave in the same wave, then those bats show their wings.
 - **Clues can't be changed,** by a move or by a saved game.
-- **A move does what it says, and no more.** It changes no other bat, and setting a bat's number or noting a limit leaves its wings and crosses alone, and the other way round. Wings are never both chosen and ruled out, even in a saved game.
+- **A move on a bat does what it says, and no more.** It changes no other bat. A number or a note leaves the bat's wings and crosses alone, and the other way round. Wings are never both chosen and ruled out, even in a saved game.
 - **A note's upper limit is always above its lower one, and no bat has both a note and a number,** even in a saved game, which keeps just the notes that could have been played. Limits cross, meet and replace a number as **Notes** says. That choosing the same limit again takes it off is only tested.
 - **A game is won just when every bat has both facts right.**
-- **Recording a game keeps its marks, notes and crosses,** and changes no other roost's. Only a win adds a roost to the solved ones, and recording never takes one off.
-- **A move keeps the numbers, notes and wings that are saved on every other bat,** even if another tab wrote them. Undo, Redo and Go back change nothing unless the saved game is the one that they start from.
-- **No unfinished night is left out.** The nights that are found for the list are just those, other than tonight, that are begun and have never been solved, with the latest first. Drawing them is only tested.
+- **Putting a game in the save keeps its numbers, notes, wings and crosses,** and changes no other roost's. Only a win adds a roost to the solved ones, and saving never takes one off. That moves, Undo and Start over change the save in no other way is only tested.
+- **A move keeps the numbers, notes and wings that the save has on every other bat.** Undo, Redo and Go back change nothing if the saved game isn't the one that this tab last left. That a tab reads the newest save first is only tested, and if two tabs save within a few milliseconds, one move can be lost.
+- **No unfinished night is left out.** The list's unfinished nights are just those, other than tonight, that are begun and have never been solved, with the latest first.
 - **The roost that's offered next is unsolved,** and there's one until the lessons and the numbered roosts are all solved. After a numbered roost or a night, it's a lesson only if all 72 are solved. Which of those left comes first is only tested.
-- **The red warning is never a false alarm.** If all your marks and notes could be true, no bat is flagged, and the reason that's found for a flag is always true. A bat is always flagged if it and a neighbor aim their wings at each other, if the lower limit of a bat at its wingtip is at or above its own upper one, if its own lower limit is more than one above both wingtips' upper ones, or if its blockers have numbers and its own is wrong for them. A full board is either won or has a bat flagged.
+- **The red warning is never a false alarm.** If all your marks and notes could be true, no bat is flagged, and the reason that's found for a flag is always true.
+- **A full board is either won or has a bat flagged.** Before then, a bat that has wings is always flagged if:
+  - it and a neighbor aim their wings at each other;
+  - its number doesn't follow from the numbers at its wingtips; or
+  - the numbers and notes have it leave no later than a bat at its wingtip, or stay on after both wingtips must be clear.
 - **A hint never gives a wrong fact or one that's already written, and never calls a right mark or limit wrong.** It points out a mistake just when a number, a note, wings or a cross is wrong, so it never builds on one. No step of its reasoning rules out the answer.
-- **Go back leads to a roost with nothing wrong, and no further than it has to.** After any run of moves, its count reaches just to the last time that nothing was wrong, and its bat is that of the move made then. It has somewhere to go just when something is wrong and there was such a time. Which presses the page counts as moves is only tested.
+- **The way back from a mistake ends where nothing was wrong, and goes no further than it has to.** Its count is of the moves since then, and its bat is that of the first of them. There's always a way back, unless something was already wrong when the count began and has been ever since, as after a reload. Which presses count as moves is only tested.
 
 The four lessons are drawn by hand, and are checked at run time, as each is opened, for one answer and for hidden wings. One that failed would panic, so a test opens them all.
 
-The proofs stop at these, which are only tested:
+These are only tested:
 
 - Which cells are neighbors, and what it means for marks to fit a roost. The proofs take those from comb.stet and marks.stet. Tests compare whole roosts with a separate model that plays out the evening, which also checks just which wings are hidden.
 - That a name keeps its puzzle. Every roost on the list is pinned, and eight nights, and four of those are read back from the page.
 - That the puzzles are worth playing: crowded, of four waves or more, and different each night. Every night of 2027 is tried for its waves and for repeats. Small random puzzles are tried for a needless clue, but a few nights do have one, such as February 26, 2029.
-- That there's always a hint to give, and the words of hints and warnings. Every roost on the list, and some random nights, are played by their hints, and each sentence is read back and compared with the answer.
+- That there's always a hint to give, what Fill it in and Take it off write, and the words of hints and warnings. Every roost on the list, and some random nights, are played by their hints, and each sentence is read back and compared with the answer.
 - That a hint starts from your notes and crosses, and repeats none of them. Roosts with random right ones are played in the same way. With none, every hint of the lessons and the numbered roosts is pinned.
-- That the Go back button shows that count and goes there, that undone moves are left out, and that one Undo brings everything back. Random games on the page are compared with a plain list of their moves, and a script goes back 1,000 moves in Chromium.
+- That the Go back button shows the right count and takes back those moves, that undone moves are left out, and that one Undo brings everything back. Random games on the page are compared with a plain list of their moves, and a script goes back 1,000 moves in Chromium.
 - All that the page draws and does: which bats show the warning, how a note is shown, the list, the pad, keys, dragging, Undo, the browser's storage and the message when it can't be read, two tabs at once, the layout, addresses and the order of the flight.
 - That the wingtips keep clear of the header, and that no scenery shows behind a bat. The scripts in test/ look at Chromium's pixels, for a few roosts and windows.
 
