@@ -1,5 +1,5 @@
-// Opens the built site in Chromium, for the scripts that look at its pixels. A page test can read
-// only a canvas's, and a box says nothing of what's clipped or shows through.
+// Opens the built site in Chromium, for the scripts that need more than a page test has: the pixels
+// of something other than a canvas, or input that its steps can't give.
 import { spawn } from "node:child_process";
 import { once } from "node:events";
 import { mkdtempSync, readFile, rmSync } from "node:fs";
@@ -81,6 +81,10 @@ class Page {
   async open(address, width, height) {
     await this.resize(width, height);
     await this.send("Storage.clearDataForOrigin", { origin: this.origin, storageTypes: "local_storage" });
+    await this.visit(address);
+  }
+
+  async visit(address) {
     await this.send("Page.navigate", { url: this.origin + address });
     await this.waitFor(".board");
   }
@@ -92,6 +96,23 @@ class Page {
 
   click(selector) {
     return this.run((it) => document.querySelector(it).dispatchEvent(new MouseEvent("click", { bubbles: true })), selector);
+  }
+
+  // Clicks the button that has this name, without moving the pointer.
+  press(name, times = 1) {
+    return this.run(async (wanted, count) => {
+      const button = [...document.querySelectorAll("button")].find((it) => (it.ariaLabel ?? it.textContent) == wanted);
+      if (!button) throw Error(`there's no button called ${wanted}`);
+      for (let i = 0; i < count; i++) {
+        button.click();
+        await new Promise((resolve) => setTimeout(resolve));
+      }
+    }, name, times);
+  }
+
+  // What a screen reader says of each bat.
+  labels() {
+    return this.run(() => [...document.querySelectorAll(".perch")].map((it) => it.ariaLabel));
   }
 
   boxes(selector) {
