@@ -29,6 +29,10 @@ A hint about a mistake also offers **Go back 3 moves**, or however many it takes
 - It's saved at once and doesn't ask first, since it's one step for Undo and Redo.
 - The button isn't there if something has been wrong ever since you opened or reloaded the roost, or since another tab changed it.
 
+## Controls
+
+- A pointer changes a bat's wings on the roost only by one unbroken drag that began on that bat. A press whose release the page misses writes nothing, then or later, and nor does one during which you leave the tab or the window. Once the pointer moves with no button down, every bat is drawn as it's saved.
+
 ## The rules that it keeps
 
 These are proved, for every roost and not just those on the list. A roost here is one of at most 99 waves, and the largest on the page has 61 cells.
@@ -67,6 +71,7 @@ These are only tested:
 - That a hint starts from your notes and crosses, and repeats none of them. Roosts with random right ones are played in the same way. With none, every hint of the lessons and the numbered roosts is pinned.
 - That the Go back button shows the right count and takes back those moves, that undone moves are left out, and that one Undo brings everything back. Random games on the page are compared with a plain list of their moves, and a script goes back 1,000 moves in Chromium.
 - All that the page draws and does: which bats show the warning, how a note is shown, the list, the pad, keys, dragging, Undo, the browser's storage and the message when it can't be read, two tabs at once, the layout, addresses and the order of the flight.
+- That only an unbroken drag turns wings. A script compares random gestures of the mouse, some with lost releases, with a plain model.
 - That the wingtips keep clear of the header, and that no scenery shows behind a bat. The scripts in test/ look at Chromium's pixels, for a few roosts and windows.
 
 Otherwise, the colors and the motion of the flight were only checked by eye.

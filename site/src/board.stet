@@ -102,7 +102,7 @@ view Perch(cell: Cell) {
     on.keydown.enter={session.select(cell)}
     on.pointerdown={dragging.begin(cell, event)}
     on.pointermove={dragging.follow(event)}
-    on.pointerup={dragging.end()}
+    on.pointerup={dragging.end(event)}
     on.pointercancel={dragging.cancel()}
   >
     <path class="target" d={hexagon}/>

@@ -15,6 +15,28 @@ task drop_with_the_bat {
   cancel()
 }
 
+// The page can miss a release, and the pointer's next events may then go to any element, or to
+// another tab.
+task drop_if_broken {
+  run while @drag is not none
+
+  // This runs before a bat hears the press, and begins a new drag.
+  window.on_pointerdown(event => if is_dragging(event.pointer_id) { cancel() }, capture: true)
+  window.on_pointermove(event => check_button(event))
+  await Window.wait_for(["blur", "visibilitychange"])
+  cancel()
+}
+
+fn is_dragging(pointer: Int) -> Bool { @drag?.pointer == pointer }
+
+fn check_button(move: browser.PointerEvent) {
+  is_main_button_down = move.buttons & 1 == 1
+  if is_main_button_down or not is_dragging(move.pointer_id) { return }
+
+  // While another button is down, the main one's release comes as a move.
+  if move.buttons != 0 and move.button == 0 { write_wings() } else { cancel() }
+}
+
 // The way that this bat's wings would open if the drag ended now.
 pub fn preview(cell: Cell) -> Axis? {
   if @drag is some(drag) and drag.cell == cell { drag.axis } else { none }
@@ -45,7 +67,12 @@ pub fn follow(event: PointerEvent) {
   }
 }
 
-pub fn end() {
+pub fn end(event: PointerEvent) {
+  if not is_dragging(event.id) { return }
+  if event.button == 0 { write_wings() } else { cancel() }
+}
+
+fn write_wings() {
   ended = @drag.take() else return
   axis = ended.axis else return
   session.select(ended.cell)
