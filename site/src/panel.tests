@@ -61,3 +61,66 @@ test "on a phone, a hint takes the pad's place" {
     for part in [".advice", ".pad", ".tools"] { expect tab.is_visible(css(part)) == is_shown }
   }
 }
+
+// These show the pad with a hint. They include the smallest, and both sides of each change of
+// style.
+const wide_windows = [
+  (821, 561), (1366, 650), (1024, 700), (1024, 701), (1280, 820), (1280, 821), (1920, 1080),
+]
+
+// Like a player who's looking for the hint's buttons, this scrolls the page as far as it goes.
+fn scroll_down(tab: BrowserTab) {
+  tab.scroll_by(css(".pad"), 0.0, 2000.0)
+  wait(500ms)
+}
+
+// Opens the next hint in each window, and closes it with this button. The game is put back each
+// time, so the hint is always the same.
+fn check_hint(tab: BrowserTab, button: Str, put_back: fn()) {
+  for (width, height) in wide_windows {
+    tab.resize(width, height)
+    scroll_down(tab)
+    before = controls(tab)
+    var places = List<BoundingBox>()
+    for _ in 0..2 {
+      tab.press("h")
+      scroll_down(tab)
+      expect (height, controls(tab) == before) == (height, true)
+      expect (height, is_in_window(tab, css(".hint button"), height)) == (height, true)
+      places.extend(tab.bounding_boxes(css(".hint button")))
+    }
+
+    tab.click(button)
+    others = tab.bounding_boxes(css("button, a, .perch"))
+    expect (height, others.any(box => places.any(it => it.overlaps(box)))) == (height, false)
+    if tab.is_visible(css(".pad")) { expect (height, controls(tab) == before) == (height, true) }
+    put_back()
+  }
+}
+
+test "wherever the pad shows with a hint, nothing moves, and no button takes the place of the hint's" {
+  set_time_limit(240s)
+  tab = open_tab("/?roost={each("lesson-1", "lesson-4", "canopy-24")}")
+  check_hint(tab, "Close hint", () => {})
+
+  // This is wrong on the first bat of each, so the hint has Go back too.
+  tab.press(if tab.is_enabled("Wave 3") { "3" } else { "l" })
+  check_hint(tab, "Go back 1 move", () => tab.press("ctrl+z"))
+}
+
+test "nor for a hint of nine steps, or one that solves the roost" {
+  set_time_limit(240s)
+  (slug, earlier_hints, steps, is_last) =
+    each(("canopy-24", 70, 9, false), ("canopy-1", 76, 1, true))
+  tab = open_tab("/?roost={slug}")
+  for _ in 0..3 * earlier_hints { tab.press("h") }
+  saved = tab.stored(:local, "progress")
+  for _ in 0..2 { tab.press("h") }
+  expect tab.count(css(".hint li")) == steps
+  tab.press("escape")
+  check_hint(tab, "Fill it in", () => {
+    expect tab.is_visible("Watch again") == is_last
+    tab.store(:local, "progress", saved)
+    tab.reload()
+  })
+}
