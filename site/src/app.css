@@ -17,6 +17,12 @@ main {
 .stage { position: sticky; top: 0; display: grid; grid-template: 100% / 100%; align-items: center; height: calc(100dvh - 92px); min-height: 240px; }
 .stage.lesson { min-height: 160px; }
 
+/* If a hint could lengthen the page, scrolling to it and back would move the pad. */
+@media (width > 820px) and (height > 560px) {
+  .page { grid-template-rows: auto minmax(0, 1fr); height: 100dvh; }
+  main { grid-template-rows: 100%; padding-bottom: 8px; }
+}
+
 @media (max-width: 820px), (max-height: 560px) {
   header { padding: 8px 8px 0 14px; gap: 0; }
   header button { padding-inline: 8px; }

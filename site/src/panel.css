@@ -43,17 +43,30 @@ progress::-webkit-progress-bar { background: none; }
 
 .message { padding-top: 14px; border-top: 1px solid var(--line); font-size: 0.94rem; line-height: 1.45; }
 
-@media (max-height: 820px) { .coaching .advice { display: none; } }
+/* Here the pad stays on show with a hint, so the hint has to make do with the room that's below it. */
+@media (width > 820px) and (height > 560px) {
+  .panel { max-height: 100%; overflow-y: auto; }
+  .message { display: flex; flex-direction: column; min-height: 0; }
 
-@media (max-width: 820px), (max-height: 560px) {
+  /* The advice has to make way for a hint, so it goes where that moves no button. */
+  @media (max-height: 820px) {
+    .advice, .message { order: 1; }
+    .coaching .advice { display: none; }
+  }
+}
+
+@media (max-width: 820px), (max-height: 700px) {
   .panel { gap: 8px; padding: 12px 14px; }
   h2 { font-size: 1.1rem; }
   .standing { grid-template-columns: 1fr auto; align-items: baseline; }
   progress { grid-column: 1 / -1; margin: 0; }
   .advice { font-size: 0.86rem; line-height: 1.35; }
+  .message { padding-top: 8px; font-size: 0.88rem; }
+}
 
+@media (max-width: 820px), (max-height: 560px) {
   /* This keeps its height, or the pad would move under the thumb as its words changed. */
-  .message { min-height: 3.6em; padding-top: 8px; font-size: 0.88rem; }
+  .message { min-height: 3.6em; }
 
   /* A hint takes the pad's place and a clash covers the title, so that each is read with the roost in view. */
   .coaching :is(.advice, .writing, .tools) { display: none; }

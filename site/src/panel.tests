@@ -100,12 +100,12 @@ fn check_hint(tab: BrowserTab, button: Str, put_back: fn()) {
 
 test "wherever the pad shows with a hint, nothing moves, and no button takes the place of the hint's" {
   set_time_limit(240s)
-  tab = open_tab("/?roost={each("lesson-1", "lesson-4", "canopy-24")}")
-  check_hint(tab, "Close hint", () => {})
-
-  // This is wrong on the first bat of each, so the hint has Go back too.
-  tab.press(if tab.is_enabled("Wave 3") { "3" } else { "l" })
+  (slug, wrong_key) = each(("lesson-1", "3"), ("lesson-4", "l"), ("canopy-24", "3"))
+  tab = open_tab("/?roost={slug}")
+  tab.press(wrong_key)
   check_hint(tab, "Go back 1 move", () => tab.press("ctrl+z"))
+  tab.click("Start over")
+  check_hint(tab, "Close hint", () => {})
 }
 
 test "nor for a hint of nine steps, or one that solves the roost" {
