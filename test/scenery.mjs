@@ -1,7 +1,7 @@
 #!/usr/bin/env node
 // The scenery shows through the gaps in the comb, and never through a cell that has a bat in it.
 import assert from "node:assert/strict";
-import { overlap, withPage } from "./support/page.mjs";
+import { firstLesson, overlap, withPage } from "./support/page.mjs";
 
 async function checkBottomRow(page) {
   await page.open("/?roost=canopy-24", 1280, 800);
@@ -34,13 +34,6 @@ async function countSeeThrough(page, where) {
   return seeThrough.length;
 }
 
-async function write(page, bats) {
-  for (const [bat, wave] of bats) {
-    await page.click(`#bat_${bat}`);
-    await page.click(`[aria-label="Wave ${wave}"]`);
-  }
-}
-
 async function checkWhilePlaying(page) {
   for (const [width, height] of [[375, 667], [667, 375], [1280, 800]]) {
     await page.open("/?roost=canopy-24", width, height);
@@ -49,7 +42,7 @@ async function checkWhilePlaying(page) {
 
   // This has numbered cells, red ones and a gap, which is beside the first bat of the second row.
   await page.open("/?roost=lesson-1", 1280, 800);
-  await write(page, [["1_0", 1], ["3_0", 1], ["2_0", 1]]);
+  await page.write([["1_0", 1], ["3_0", 1], ["2_0", 1]]);
   await page.waitFor(".clashing");
   await page.freeze(1000);
   await countSeeThrough(page, "Lesson 1");
@@ -58,11 +51,9 @@ async function checkWhilePlaying(page) {
   assert(shownIn(inside({ ...beside, left: beside.right })).length > 1000, "the gap hides the sky");
 }
 
-const firstLesson = Object.entries({ "1_0": 1, "2_0": 1, "3_0": 2, "0_1": 1, "2_1": 4, "3_1": 3, "0_2": 1, "1_2": 1, "2_2": 2 });
-
 async function checkFlight(page) {
   await page.open("/?roost=lesson-1", 1280, 800);
-  await write(page, firstLesson);
+  await page.write(firstLesson);
   await page.click(".tally button");
   await page.waitFor(".flown");
   const [cell] = await page.boxes(".vacated");

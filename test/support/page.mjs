@@ -56,6 +56,9 @@ function readPng(png) {
 
 export const overlap = (a, b) => a.left < b.right && b.left < a.right && a.top < b.bottom && b.top < a.bottom;
 
+// The waves of Lesson 1, for Page.write.
+export const firstLesson = Object.entries({ "1_0": 1, "2_0": 1, "3_0": 2, "0_1": 1, "2_1": 4, "3_1": 3, "0_2": 1, "1_2": 1, "2_2": 2 });
+
 class Page {
   constructor(send, origin) { Object.assign(this, { send, origin }); }
 
@@ -108,6 +111,13 @@ class Page {
         await new Promise((resolve) => setTimeout(resolve));
       }
     }, name, times);
+  }
+
+  async write(bats) {
+    for (const [bat, wave] of bats) {
+      await this.click(`#bat_${bat}`);
+      await this.press(`Wave ${wave}`);
+    }
   }
 
   // What a screen reader says of each bat.
