@@ -90,11 +90,108 @@ async function checkThreeLessons(page) {
   await expectShown(page, "a wingtip", ".wingtip", 300);
 }
 
+async function checkList(page) {
+  await page.visit("/?roost=night-2020-02-02");
+  await page.press("Rule out level");
+  await page.press("Wave 1");
+
+  // The open roost is marked too, which mustn't hide how it stands.
+  const whileOpen = [];
+  for (const lesson of [1, 2, 4]) {
+    await page.visit(`/?roost=lesson-${lesson}`);
+    await page.press("Roosts");
+    await expectLegible(page, ".shelves");
+    const [open] = await looks(page, "a[aria-current]");
+    for (const other of whileOpen) expectUnlike(page, `how Lesson ${lesson} stands while it's open`, open, other, 200);
+    whileOpen.push(open);
+    await expectChange(page, "which roost is open", `a[href$=lesson-${lesson}]`, () => page.run(() => {
+      document.querySelector("a[aria-current]").ariaCurrent = null;
+    }), 12);
+  }
+}
+
+async function hover(page, selector) {
+  const [{ x, y }] = await page.boxes(selector);
+  await page.send("Input.dispatchMouseEvent", { type: "mouseMoved", x: x + 10, y: y + 10 });
+}
+
+async function checkPad(page, width, height) {
+  await page.open("/?roost=lesson-3", width, height);
+
+  // Between them, these bats have a given wave and given wings. The last has neither.
+  for (const bat of ["1_0", "0_1", "2_0"]) {
+    await page.click(`#bat_${bat}`);
+    await expectLegible(page, "header, .panel");
+  }
+
+  const names = await page.run(() => [...document.querySelectorAll(".pad button")].map((it, i) => {
+    it.id = `button_${i}`;
+    return it.ariaLabel ?? it.textContent;
+  }));
+  for (const [i, name] of names.entries()) {
+    await hover(page, `#button_${i}`);
+    await expectChange(page, `that ${name} is pressed`, `#button_${i}`, () => page.press(name), 1000);
+    await expectLegible(page, `#button_${i}`);
+    await page.press(name);
+  }
+
+  await hover(page, "h1");
+  await expectChange(page, "that a note leaves a wave out", '[aria-label="Wave 1"]', async () => {
+    for (const name of ["Not before", "Wave 3"]) await page.press(name);
+  }, 50);
+  await expectChange(page, "how many bats are awake", "progress", async () => {
+    for (const name of ["Wave 1", "Level"]) await page.press(name);
+  });
+  await page.waitFor(".clash");
+  await expectLegible(page, ".clash");
+  await page.press("Hint");
+  await expectLegible(page, ".hint");
+}
+
+async function checkRoost(page) {
+  // These wingtips are in the sky, over the trees, in a gap and on cells of several colors.
+  await page.open("/?roost=lesson-1", 1280, 800);
+  await page.write(firstLesson.slice(0, 5));
+  for (const [bat] of firstLesson) {
+    await page.click(`#bat_${bat}`);
+    await expectShown(page, `a wingtip of bat ${bat}`, ".wingtip", 300);
+    await expectShown(page, `that bat ${bat} is picked`, ".selection", 1000);
+  }
+
+  await page.open("/?roost=lesson-3", 1280, 800);
+  await page.click("#bat_2_0");
+  for (const name of ["Not before", "Wave 3", "Rule out rising", "Level"]) await page.press(name);
+  await page.click("#bat_1_0");
+  await page.press("Level");
+  for (const part of [".cross", ".note", ".alarm", ".wave-badge", ".perch .spread .skin"]) await expectShown(page, part, part);
+  await page.press("Hint");
+  await expectShown(page, "a hint's letter", ".letter :is(rect, text)");
+}
+
+async function checkFinale(page) {
+  await page.open("/?roost=lesson-1", 1280, 800);
+  await page.write(firstLesson);
+  const show = async (wave) => {
+    await page.click(`.wave-column[data-wave="${wave}"]`);
+    await page.waitFor(`.wave-column[data-wave="${wave}"][aria-current=true]`);
+  };
+  await show(3);
+  await expectLegible(page, ".panel");
+  const dots = await looks(page, ".dots i");
+  for (const dot of dots.slice(0, -1)) expectUnlike(page, "that a bat has left", dot, dots.at(-1), 25);
+  await expectChange(page, "which wave is leaving", '.wave-column[data-wave="3"]', () => show(4));
+}
+
 await withPage(async (page) => {
   for (page.theme of ["light", "dark"]) {
     const features = [{ name: "forced-colors", value: "active" }, { name: "prefers-color-scheme", value: page.theme }];
     await page.send("Emulation.setEmulatedMedia", { features });
     await checkThreeLessons(page);
+    await checkList(page);
+    await checkPad(page, 1280, 800);
+    await checkPad(page, 375, 667);
+    await checkRoost(page);
+    await checkFinale(page);
   }
 });
 
