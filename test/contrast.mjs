@@ -71,6 +71,13 @@ async function expectLegible(page, selector) {
   }
 }
 
+// The ring is just outside the element, so this looks at all of its parent.
+async function expectFocusRing(page, selector) {
+  await page.run(() => document.activeElement.blur());
+  const focus = () => page.run((it) => document.querySelector(it).focus({ focusVisible: true }), selector);
+  await expectChange(page, `that ${selector} has the focus`, `:has(> ${selector})`, focus, 50);
+}
+
 async function checkThreeLessons(page) {
   await page.open("/?roost=lesson-1", 1280, 800);
   await page.write(firstLesson);
@@ -88,6 +95,7 @@ async function checkThreeLessons(page) {
   await expectChange(page, "that Rule out is pressed", ".axis:nth-child(2) .rule-out", () => page.press("Rule out rising"), 1000);
   await expectLegible(page, ".axis [aria-pressed=true]");
   await expectShown(page, "a wingtip", ".wingtip", 300);
+  await expectFocusRing(page, ".choose[aria-pressed=true]");
 }
 
 async function checkList(page) {
@@ -104,6 +112,7 @@ async function checkList(page) {
     const [open] = await looks(page, "a[aria-current]");
     for (const other of whileOpen) expectUnlike(page, `how Lesson ${lesson} stands while it's open`, open, other, 200);
     whileOpen.push(open);
+    await expectFocusRing(page, "a[aria-current]");
     await expectChange(page, "which roost is open", `a[href$=lesson-${lesson}]`, () => page.run(() => {
       document.querySelector("a[aria-current]").ariaCurrent = null;
     }), 12);
@@ -180,6 +189,7 @@ async function checkFinale(page) {
   const dots = await looks(page, ".dots i");
   for (const dot of dots.slice(0, -1)) expectUnlike(page, "that a bat has left", dot, dots.at(-1), 25);
   await expectChange(page, "which wave is leaving", '.wave-column[data-wave="3"]', () => show(4));
+  await expectFocusRing(page, '.wave-column[data-wave="2"]');
 }
 
 await withPage(async (page) => {

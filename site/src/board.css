@@ -37,3 +37,11 @@
 .letter path { fill: none; stroke: var(--hint); stroke-width: 2.5; stroke-linejoin: round; }
 .letter rect { fill: var(--hint); }
 .letter text { fill: var(--ink); font: 700 19px var(--font-sans); text-anchor: middle; }
+
+/* Forced colors change the sky and not the cells, so no one color of dash would show on both. */
+.wingtip-backing { display: none; }
+@media (forced-colors: active) {
+  .wingtip-backing { display: inline; fill: none; stroke: Canvas; stroke-width: 4.5; stroke-linejoin: round; }
+  .wingtip { fill: none; stroke: CanvasText; stroke-width: 2.5; opacity: 1; }
+  .selection { filter: drop-shadow(0 0 1px var(--ink)) drop-shadow(0 0 1px var(--ink)); }
+}

@@ -62,7 +62,9 @@ view Layer(frame: Frame, children: view(), ...svg) {
 view Wingtips(cell: Cell) {
   if session.game.mark(cell).wings is some(axis) {
     for tip in cell.span(axis) key tip {
-      <path class="wingtip" d={hexagon} transform="{place(tip)} scale(0.84)"/>
+      transform = "{place(tip)} scale(0.84)"
+      <path class="wingtip-backing" d={hexagon} transform={transform}/>
+      <path class="wingtip" d={hexagon} transform={transform}/>
     }
   }
 }

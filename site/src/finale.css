@@ -28,3 +28,9 @@ a, .again button { min-height: 42px; }
 .again { display: grid; grid-template-columns: 1fr 1fr; gap: 8px; }
 .again button:nth-child(3) { grid-column: 1 / -1; }
 .again button { border-color: var(--line); background: var(--tile); }
+
+@media (forced-colors: active) {
+  .wave-column { forced-color-adjust: none; border-color: ButtonText; outline-color: Highlight; color: ButtonText; }
+  .wave-column, .wave-column:hover { background: ButtonFace; }
+  .wave-column[aria-current="true"] { background: ButtonText; color: ButtonFace; }
+}

@@ -47,3 +47,16 @@ button:disabled[aria-pressed="true"] { opacity: 0.8; }
   .choose { flex-direction: row; gap: 4px; padding: 3px 2px; font-size: 0.82rem; }
   .choose svg { width: 38px; height: 38px; }
 }
+
+/* The theme's colors have to win over each of the tints above, with the pointer on the button or not. */
+@media (forced-colors: active) {
+  button[aria-pressed="true"] {
+    border-color: ButtonText !important;
+    background: ButtonText !important;
+    color: ButtonFace !important;
+    opacity: 1 !important;
+  }
+
+  button[aria-pressed="true"], button[aria-pressed="true"] * { forced-color-adjust: none; outline-color: Highlight; }
+  .wave.dimmed { border-style: dashed; text-decoration: line-through; }
+}

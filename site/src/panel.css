@@ -88,3 +88,13 @@ progress::-webkit-progress-bar { background: none; }
 @media (max-width: 820px) and (orientation: portrait), (max-width: 566px) {
   .panel { border-width: 1px 0 0; border-radius: 22px 22px 0 0; }
 }
+
+@media (forced-colors: active) {
+  progress { forced-color-adjust: none; height: 9px; border: 1px solid CanvasText; background: Canvas; }
+  progress::-webkit-progress-value { background: CanvasText; }
+  progress::-moz-progress-bar { background: CanvasText; }
+
+  /* A frame stands in for the red. On a phone it has to cover the taller bar too. */
+  .clash { padding: 0 8px; border: 2px solid; }
+  @media (max-width: 820px), (max-height: 560px) { .clash { min-height: 54px; } }
+}

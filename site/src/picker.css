@@ -45,3 +45,11 @@ a[aria-current] { text-decoration: underline 2px; text-underline-offset: 3px; }
 }
 
 @media (max-width: 560px) { .shelves { grid-template-columns: 1fr; } }
+
+/* Forced colors leave out the hexagons. A box is empty, has a band or is full in just the same way. */
+@media (forced-colors: active) {
+  a::before { display: none; }
+  a { forced-color-adjust: none; border: 1px solid LinkText; border-radius: 8px; outline-color: Highlight; background: Canvas; color: LinkText; }
+  a[data-status="begun"] { box-shadow: inset 0 -9px LinkText; }
+  a[data-status="solved"] { background: LinkText; color: Canvas; }
+}
