@@ -138,3 +138,17 @@ test "a hint closes at a move, at Escape and in another roost" {
   tab.click("Nook 1")
   expect sentences(tab).is_empty()
 }
+
+fn is_picked_and_focused(tab: BrowserTab, q: Int, r: Int) -> Bool {
+  tab.attribute(bat(q, r), "aria-pressed") == "true" and tab.is_focused(bat(q, r))
+}
+
+test "Escape, Fill it in and Go back leave the focus on the picked bat" {
+  tab = open_tab("/")
+  for key in "down down right right h escape".words() { tab.press(key) }
+  expect is_picked_and_focused(tab, 1, 0)
+  for key in "h enter enter".words() { tab.press(key) }
+  expect is_picked_and_focused(tab, 1, 0) and wave_shown(tab, 1, 0) == "1"
+  type_on(tab, 2, 2, "3 h tab enter")
+  expect is_picked_and_focused(tab, 2, 2) and wave_shown(tab, 2, 2) == ""
+}
