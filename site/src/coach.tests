@@ -1,5 +1,5 @@
-import test_tabs { BrowserTab, css, open_tab }
-import ./player { bat, drawn, number, type_on, wave_shown }
+import test_tabs { BrowserTab, css, open_tab, wait }
+import ./player { bat, drawn, first_lesson, number, type_on, wave_shown }
 
 with test_tabs
 
@@ -151,4 +151,58 @@ test "Escape, Fill it in and Go back leave the focus on the picked bat" {
   expect is_picked_and_focused(tab, 1, 0) and wave_shown(tab, 1, 0) == "1"
   type_on(tab, 2, 2, "3 h tab enter")
   expect is_picked_and_focused(tab, 2, 2) and wave_shown(tab, 2, 2) == ""
+}
+
+// A way to close a hint that doesn't itself move the focus out of it.
+type Closing = keys(Text) | button(Text) | another_tab | browser_back
+
+const closings: List<Closing> = [
+  :keys("escape"), :keys("h h"), :keys("2"), :keys("backspace"), :keys("ctrl+z"),
+  :button("Close hint"), :button("Go back 1 move"), :another_tab, :browser_back,
+]
+
+fn close_by(tab: BrowserTab, closing: Closing) {
+  match closing {
+    :keys(keys) => for key in keys.words() { tab.press(key) }
+    :button(name) => tab.click(name)
+    :another_tab => tab.store(:local, "progress", none)
+    :browser_back => tab.back()
+  }
+
+  wait(1s)
+  expect sentences(tab).is_empty()
+}
+
+// The hint is about a mistake, and there's another roost to go back to.
+fn tab_with_hint() -> BrowserTab {
+  tab = open_tab("/?roost=lesson-2")
+  for button in ["Roosts", "Lesson 1: Count the waves"] { tab.click(button) }
+  type_on(tab, 2, 2, "3 h")
+  tab
+}
+
+test "however a hint closes with the focus in it, the picked bat gets the focus" {
+  tab = tab_with_hint()
+  match each(none, "Show me what", "Go back 1 move", "Close hint") {
+    some(button) => tab.focus(button)
+    none => tab.click(css(".hint li"))
+  }
+
+  close_by(tab, closings[each(0..closings.size)])
+  expect tab.is_focused(css(".perch[aria-pressed=true]"))
+}
+
+test "a hint that closes with the focus elsewhere leaves it there" {
+  tab = tab_with_hint()
+  tab.focus("How to play")
+  elsewhere = closings.filter(it => it is not :button(_))
+  close_by(tab, elsewhere[each(0..elsewhere.size)])
+  expect tab.is_focused("How to play")
+}
+
+test "a hint that solves the roost leaves the focus on the finale" {
+  tab = open_tab("/")
+  number(tab, first_lesson[..8])
+  for key in each("h enter enter", "h h h", "h 2").words() { tab.press(key) }
+  expect tab.is_focused(css(".finale"))
 }
