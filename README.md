@@ -33,6 +33,7 @@ A hint about a mistake also offers **Go back 3 moves**, or however many it takes
 
 - A pointer changes a bat's wings on the roost only by one unbroken drag that began on that bat. A press whose release the page misses writes nothing, then or later, and nor does one during which you leave the tab or the window. Once the pointer moves with no button down, every bat is drawn as it's saved.
 - A window over 820 pixels wide and 560 high shows the pad with a hint. Neither the pad nor the tools move as the hint opens or closes, and closing it never puts another button where one of its buttons was. A long hint's steps scroll, and the page doesn't. If the window is 820 pixels high or less, a lesson's advice is under the tools, and makes way for the hint. In a smaller window, such as a phone's, the hint takes the pad's place.
+- Whenever a hint closes with the focus in it, the picked bat gets the focus. If the roost is then solved, the finale gets it.
 - With forced colors, light or dark, all that tells how the game stands is plain to see. A pressed button is filled in, and a wave that a note leaves out is struck through. On the list, a solved roost is filled in and a begun one has a band. The cells and the bats keep their own colors.
 
 ## The rules that it keeps

@@ -1,4 +1,4 @@
-.hint { display: grid; gap: 12px; }
+.hint { display: grid; gap: 12px; outline: none; }
 ol { display: grid; gap: 5px; margin: 0; padding-left: 1.4em; }
 li { margin: 0; }
 li::marker { color: var(--hint); font-size: 0.85em; }

@@ -1,5 +1,6 @@
 // A hint, which is given a little at a time: first where to look, then why, and then the answer.
 import icons { Icon }
+import ./board { focus_bat }
 import ./explain { Explanation, explain, nudge }
 import ./hints { Hint, hint_for, move_for }
 import ./session
@@ -18,7 +19,12 @@ task close_after_a_move {
   close()
 }
 
-pub fn close() { @advice = none }
+// The focus would be lost with the hint. In a solved roost, the finale takes it.
+pub fn close() {
+  has_focus = Window.find(".hint, .hint *", "class").any(((_, is_focused)) => is_focused)
+  if has_focus and not session.is_solved { focus_bat(session.selected) }
+  @advice = none
+}
 
 // Each call gives away a little more.
 pub fn tell_more() {
@@ -64,7 +70,8 @@ pub view HintCard() {
   given = @advice else return
   is_mistake = given.hint is :mistake(_, _)
 
-  <div class="hint">
+  // With a tabindex, a click on its words keeps the focus in it.
+  <div class="hint" tabindex="-1">
     <ol class.single={given.words.sentences.size == 1}>
       for i, sentence in given.words.sentences key i { <li>{sentence}</li> }
     </ol>
