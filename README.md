@@ -34,6 +34,7 @@ A hint about a mistake also offers **Go back 3 moves**, or however many it takes
 - A pointer changes a bat's wings on the roost only by one unbroken drag that began on that bat. A press whose release the page misses writes nothing, then or later, and nor does one during which you leave the tab or the window. Once the pointer moves with no button down, every bat is drawn as it's saved.
 - A window over 820 pixels wide and 560 high shows the pad with a hint. Neither the pad nor the tools move as the hint opens or closes, and closing it never puts another button where one of its buttons was. A long hint's steps scroll, and the page doesn't. If the window is 820 pixels high or less, a lesson's advice is under the tools, and makes way for the hint. In a smaller window, such as a phone's, the hint takes the pad's place.
 - Whenever a hint closes with the focus in it, the picked bat gets the focus. If the roost is then solved, the finale gets it.
+- A key that types a letter of a non-Latin alphabet acts as the letter in its place on a US keyboard, with or without Shift. A key that types a Latin letter goes by that letter, wherever it is. Some Arabic letters' keys type a sign with Shift, so Shift and a sign in a letter's place go by that place too, on any keyboard.
 - With forced colors, light or dark, all that tells how the game stands is plain to see. A pressed button is filled in, and a wave that a note leaves out is struck through. On the list, a solved roost is filled in and a begun one has a band. The cells and the bats keep their own colors.
 
 ## The rules that it keeps
@@ -75,6 +76,8 @@ These are only tested:
 - That the Go back button shows the right count and takes back those moves, that undone moves are left out, and that one Undo brings everything back. Random games on the page are compared with a plain list of their moves, and a script goes back 1,000 moves in Chromium.
 - All that the page draws and does: which bats show the warning, how a note is shown, the list, the pad, keys, dragging, Undo, the browser's storage and the message when it can't be read, two tabs at once, the layout, addresses and the order of the flight.
 - That only an unbroken drag turns wings. A script compares random gestures of the mouse, some with lost releases, with a plain model.
+- That the letter keys work on other keyboards. A script sends the events of nine layouts, and compares each key with a US keyboard's.
+- That a hint moves no control and doesn't lose the focus. Short, long and final hints are tried in seven windows, and a hint is closed in nine ways.
 - That the wingtips keep clear of the header, and that no scenery shows behind a bat. The scripts in test/ look at Chromium's pixels, for a few roosts and windows.
 - That the game can be read with forced colors. A script measures the contrast of words, marks and states in Chromium's own light and dark themes.
 

@@ -1,4 +1,5 @@
 // The keyboard.
+import browser
 import widgets/shortcuts { Command, Keys }
 import ./board { focus_bat }
 import ./coach
@@ -52,10 +53,27 @@ const other_commands: List<Command<Action>> = Heading.all.map(
 
 var listener = shortcuts.Listener()
 
+// A Latin letter goes by its name, and any other by its place on a US keyboard.
+fn as_latin(key: KeyEvent) -> KeyEvent {
+  place = key.code.strip_prefix("Key") else return key
+
+  // Given the place, the listener would take Ctrl+à for Ctrl+Z on a French Bépo keyboard.
+  if RegExp(`^\p{Script=Latin}`, "u").test(key.key) { return KeyEvent { ..key, code: "" } }
+
+  // Hindi and Thai write vowels as marks. With Shift, some Arabic letters' keys type signs.
+  is_letter = RegExp(`^[\p{Letter}\p{Mark}]`, "u").test(key.key)
+  is_sign = RegExp(`^[\p{Punctuation}\p{Symbol}]`, "u").test(key.key)
+  if is_letter or (is_sign and key.shift and not key.ctrl and not key.meta) {
+    return KeyEvent { ..key, key: place.lower_ascii() }
+  }
+
+  key
+}
+
 pub fn press(key: KeyEvent) {
   commands =
     (listed_commands + other_commands).filter(it => not session.is_solved or it.id == :redo)
-  action = @listener.press(key, commands) else return
+  action = @listener.press(as_latin(key), commands) else return
 
   // Holding down any other key would flick a mark on and off, or run through all the hints.
   if key.repeat and action is not (:go(_) | :undo | :redo) { return }
