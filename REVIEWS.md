@@ -1,5 +1,7 @@
 # Reviews
 
+Nothing below is still open. The bug is fixed, and so are the sliding buttons, high contrast and the letter keys, whose rules are under Controls in README.md. The owner settled the other two questions with no change.
+
 ## January 9, 2027, at 906ab7a (after Go back)
 
 **No bug found.**
