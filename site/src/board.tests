@@ -22,6 +22,19 @@ test "a drag opens a bat's wings along its line, as one move" {
   expect drawn(tab, 1, 0) == "1?" and tab.is_disabled("Undo")
 }
 
+test "a drag takes off its axis's cross, and the same drag again is no move" {
+  tab = open_tab("/?roost=lesson-2")
+  tab.click("Rule out level")
+  for _ in 0..2 {
+    begin_drag(tab, 86.6, 0.0, 60.0, 0.0)
+    tab.pointer_up()
+    expect drawn(tab, 1, 0) == "1-" and tab.count(css(".cross")) == 0
+  }
+
+  tab.click("Undo")
+  expect drawn(tab, 1, 0) == "1?" and tab.attribute(css("#bat_1_0 .cross"), "data-wings") == "level"
+}
+
 test "a drag that comes back to where it began changes nothing" {
   tab = open_tab("/?roost=lesson-2")
   begin_drag(tab, 86.6, 0.0, 60.0, 0.0)

@@ -111,6 +111,10 @@ test "both bats of a standoff are flagged, and each says why" with test_tabs {
     expect tab.texts(css(".message")) == [why]
     expect tab.attribute(bat(q, 0), "aria-description") == why
   }
+
+  tab.click(bat(0, 2))
+  expect tab.texts(css(".message"))
+    == ["2 bats break the rule. Pick one that’s marked ! to see why."]
 }
 
 // Every flagged bat, and the words for the selected one.

@@ -206,3 +206,29 @@ test "a hint that solves the roost leaves the focus on the finale" {
   for key in each("h enter enter", "h h h", "h 2").words() { tab.press(key) }
   expect tab.is_focused(css(".finale"))
 }
+
+test "three mistakes on one bat are taken off one at a time" {
+  tab = open_tab("/?roost=lesson-3")
+  type_on(tab, 2, 0, "2 l shift+f")
+  for (sentence, left) in [
+    ("A doesn’t leave in that wave.", "no wave, wings level, not falling"),
+    ("A’s wings don’t open that way.", "no wave, wings folded, not falling"),
+    ("You’ve ruled out the way that A’s wings really open.", "no wave, wings folded"),
+  ] {
+    for button in ["Hint", "Show me what"] { tab.click(button) }
+    expect sentences(tab) == [sentence]
+    tab.click("Take it off")
+    expect tab.name_of(bat(2, 0)) == "Row 1, column 4: {left}"
+  }
+
+  expect tab.is_disabled("Start over")
+}
+
+test "mistakes are taken off in the order that their bats really leave" {
+  tab = open_tab("/")
+  number(tab, [(3, 0, 4), (1, 2, 2), (2, 1, 1)])
+  for left in ["4,,1", ",,1", ",,"] {
+    for button in ["Hint", "Show me what", "Take it off"] { tab.click(button) }
+    expect [(3, 0), (1, 2), (2, 1)].map(((q, r)) => wave_shown(tab, q, r)).join(",") == left
+  }
+}

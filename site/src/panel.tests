@@ -62,6 +62,36 @@ test "on a phone, a hint takes the pad's place" {
   }
 }
 
+test "the panel is below the roost in a narrow or an upright window, and otherwise beside it" {
+  set_time_limit(120s)
+  tab = open_tab("/")
+  for (width, height, is_below) in [
+    (566, 320, true), (820, 1180, true), (567, 320, false), (821, 1180, false),
+  ] {
+    tab.resize(width, height)
+    (stage, panel) = (tab.bounding_box(css(".stage")), tab.bounding_box(css(".panel")))
+    expect (width, panel.y >= stage.y + stage.height) == (width, is_below)
+    expect (width, panel.x >= stage.x + stage.width) == (width, not is_below)
+  }
+}
+
+test "a lesson's advice stays above the pad in a tall window, and otherwise makes way for a hint" {
+  set_time_limit(120s)
+  tab = open_tab("/")
+  tab.resize(1280, 821)
+  above = tab.bounding_box(css(".advice"))
+  expect above.y + above.height <= tab.bounding_box(css(".pad")).y
+  tab.click("Hint")
+  expect tab.bounding_box(css(".advice")) == above
+  tab.click("Close hint")
+
+  tab.resize(1280, 820)
+  tools = tab.bounding_box(css(".tools"))
+  expect tab.bounding_box(css(".advice")).y >= tools.y + tools.height
+  tab.click("Hint")
+  expect not tab.is_visible(css(".advice"))
+}
+
 // These show the pad with a hint. They include the smallest, and both sides of each change of
 // style.
 const wide_windows = [

@@ -53,6 +53,13 @@ test "a link to no roost says so" {
   expect tab.address() == "/?roost=lesson-1"
 }
 
+test "a link to an impossible night opens the roost that was open last" {
+  tab = open_tab("/?roost=nook-7")
+  tab.visit("/?roost=night-2027-02-30")
+  expect tab.is_visible("That link doesn’t lead to a roost, so here is Nook 7.")
+  expect tab.address() == "/?roost=nook-7"
+}
+
 test "tonight goes by the date where the player is" {
   set_time_limit(120s)
   var nights = List<Text>()

@@ -20,6 +20,17 @@ test "Undo and Redo go through the moves, and a new move ends Redo" {
   expect tab.is_disabled("Redo")
 }
 
+test "Undo keeps the last thousand steps" {
+  set_time_limit(240s)
+  tab = open_tab("/?roost=lesson-2")
+  for button in [Text("Falling"), bat(2, 0)] { tab.click(button) }
+  for _ in 0..1000 { tab.click("Level") }
+  for _ in 0..999 { tab.click("Undo") }
+  expect tab.is_enabled("Undo")
+  tab.click("Undo")
+  expect tab.is_disabled("Undo") and drawn(tab, 2, 0) == "1?" and drawn(tab, 1, 0) == `1\`
+}
+
 test "starting over clears the roost, and can be undone" {
   tab = open_tab("/")
   expect tab.is_disabled("Start over")
@@ -233,6 +244,23 @@ test "a game that the first version of the page saved still opens" {
   expect tab.attribute(css("#bat_1_0 .cross"), "data-wings") == "level"
   tab.click("Roosts")
   expect tab.is_visible("Nook 2, solved")
+}
+
+test "a save with a note keeps its names, as it's read and as it's written" {
+  text = `{"sheets":{"lesson-3":{"marks":[[{"q":2,"r":0},{"wings":"falling"}]],`
+    + `"crosses":[{"cell":{"q":2,"r":0},"axis":"level"}],`
+    + `"limits":[[{"q":2,"r":0},{"lower":3,"upper":4}]]}},"solved":["nook-2"]}`
+  tab = open_blank_tab()
+  tab.store(:local, "progress", text)
+  tab.visit("/?roost=lesson-3")
+  expect tab.count(css(".toast")) == 0
+  expect tab.name_of(bat(2, 0)) == "Row 1, column 4: waves 3 to 4, wings falling, not level"
+  tab.click("Roosts")
+  expect tab.is_visible("Lesson 3: Think backward, begun") and tab.is_visible("Nook 2, solved")
+  for button in ["Close", "Level"] { tab.click(button) }
+  written = tab.stored(:local, "progress") else panic("nothing was saved")
+  (_, some(ending)) = text.cut_text(`"crosses"`) else panic("the text has crosses")
+  expect written.ends_with(ending)
 }
 
 const apology = "Your saved games couldn’t be read, so every roost starts afresh."
