@@ -1,9 +1,9 @@
 import test_tabs { css, open_tab, wait }
 import ./catalog { RoostId }
 import ./comb { Axis }
-import ./helpers { waves_by_watching }
+import ./helpers { bat, drawn, first_lesson, number }
 import ./labels { axis_title }
-import ./player { bat, drawn, first_lesson, number }
+import ./slow_model { waves_by_watching }
 
 with test_tabs
 

@@ -1,5 +1,5 @@
 import test_tabs { BrowserTab, css, open_tab }
-import ./player { bat, drawn }
+import ./helpers { bat, drawn }
 
 with test_tabs
 

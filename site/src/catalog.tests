@@ -2,8 +2,8 @@ import codec
 import sha256
 import test_tabs { css, open_tab }
 import ./comb { Cell }
-import ./helpers { waves_by_watching }
-import ./player { drawn }
+import ./helpers { drawn }
+import ./slow_model { waves_by_watching }
 
 fn roost(slug: Str) -> RoostId {
   find_roost(slug) else panic("there's no roost called {slug}")

@@ -1,6 +1,6 @@
 import test_tabs { BrowserTab, css, open_tab }
 import ./comb { Axis }
-import ./player { bat, number, type_on }
+import ./helpers { bat, number, type_on }
 import ./roost { Wave }
 import ./setter { Recipe, set_puzzle }
 import ./sketch { read_sketch }

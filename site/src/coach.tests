@@ -1,5 +1,5 @@
 import test_tabs { BrowserTab, css, open_tab, wait }
-import ./player { bat, drawn, first_lesson, number, type_on, wave_shown }
+import ./helpers { bat, drawn, first_lesson, number, type_on, wave_shown }
 
 with test_tabs
 

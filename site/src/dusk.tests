@@ -1,5 +1,5 @@
 import test_tabs { BrowserTab, css, open_tab, wait }
-import ./player { drawn, first_lesson, number }
+import ./helpers { drawn, first_lesson, number }
 
 with test_tabs
 

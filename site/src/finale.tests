@@ -2,8 +2,8 @@ import json
 import test_tabs { css, open_blank_tab, open_tab }
 import ./catalog { course, find_roost }
 import ./game { Sheet }
+import ./helpers { solve }
 import ./marks { mark_of }
-import ./player { solve }
 import ./progress { Progress }
 
 with test_tabs

@@ -1,6 +1,6 @@
 import random
 import ./comb { cells_within }
-import ./helpers { waves_by_watching }
+import ./slow_model { waves_by_watching }
 
 test "a grown roost empties in just the order that its numbers say" (seed: u32) {
   var rng = random.new(seed)

@@ -1,6 +1,6 @@
 import test_tabs { css, open_tab }
 import ./catalog { Level, RoostId }
-import ./player { bat, drawn }
+import ./helpers { bat, drawn }
 
 with test_tabs
 

@@ -2,9 +2,9 @@
 // answer. It knows nothing of the notes that they were made from.
 import ./comb { Axis, Cell }
 import ./game { Cross }
-import ./helpers { blocks }
 import ./limits { Limits }
 import ./roost { Bat }
+import ./slow_model { blocks }
 
 // `ruled_out` has the wings that the player or the sentences so far have said can't be.
 pub data Listener { bats: Map<Cell, Bat>, lettered: List<Cell>, ruled_out: List<Cross> = [] }

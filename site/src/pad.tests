@@ -1,6 +1,6 @@
 import test_tabs { BrowserTab, css, open_tab, wait }
 import ./catalog { find_roost }
-import ./player { bat, drawn, number, type_on, wave_shown }
+import ./helpers { bat, drawn, number, type_on, wave_shown }
 
 with test_tabs
 

@@ -1,6 +1,6 @@
 // Where the panel's controls are, as a hint comes and goes.
 import test_tabs { BoundingBox, BrowserTab, css, open_tab, wait }
-import ./player { drawn, number }
+import ./helpers { drawn, number }
 
 with test_tabs
 

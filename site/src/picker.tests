@@ -1,7 +1,7 @@
 import json
 import test_tabs { BrowserTab, css, open_blank_tab, open_tab, wait }
 import ./game { Sheet }
-import ./player { bat, drawn, first_lesson, number, solve, write_a_mark }
+import ./helpers { bat, drawn, first_lesson, number, solve, write_a_mark }
 import ./progress { Progress }
 
 with test_tabs

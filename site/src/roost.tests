@@ -1,7 +1,7 @@
 import random
 import ./comb { cells_within }
 import ./grow { grow_roost }
-import ./helpers { waves_by_watching }
+import ./slow_model { waves_by_watching }
 
 fn at(q: i8, r: i8) -> Cell { Cell { q, r } }
 

@@ -1,7 +1,7 @@
 import json
 import test_tabs { BrowserTab, css, open_blank_tab, open_tab, wait }
 import ./catalog { first_roost }
-import ./player { bat, drawn, first_lesson, number }
+import ./helpers { bat, drawn, first_lesson, number }
 
 with test_tabs
 

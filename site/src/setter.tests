@@ -1,5 +1,5 @@
 import ./comb { Axis }
-import ./helpers { waves_by_watching }
+import ./slow_model { waves_by_watching }
 
 // Tries every way of turning every bat, and counts the evenings that agree with the clues.
 fn count_answers(clues: Marks) -> Int {
