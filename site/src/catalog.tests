@@ -2,17 +2,13 @@ import codec
 import sha256
 import test_tabs { css, open_tab }
 import ./comb { Cell }
-import ./helpers { drawn }
+import ./helpers { drawn, roost_named }
 import ./slow_model { waves_by_watching }
-
-fn roost(slug: Str) -> RoostId {
-  find_roost(slug) else panic("there's no roost called {slug}")
-}
 
 test "a roost is found by its own name" {
   expect course().size == 76
   for id in course() { expect find_roost(id.slug()) == id }
-  expect roost("night-2027-01-08").slug() == "night-2027-01-08"
+  expect roost_named("night-2027-01-08").slug() == "night-2027-01-08"
 }
 
 test "other names find nothing" {
@@ -20,9 +16,9 @@ test "other names find nothing" {
 }
 
 test "titles" {
-  expect roost("lesson-2").title() == "Lesson 2: Find the wings"
-  expect roost("canopy-24").title() == "Canopy 24"
-  expect roost("night-2027-12-31").title() == "Night of Dec 31, 2027"
+  expect roost_named("lesson-2").title() == "Lesson 2: Find the wings"
+  expect roost_named("canopy-24").title() == "Canopy 24"
+  expect roost_named("night-2027-12-31").title() == "Night of Dec 31, 2027"
 }
 
 fn expect_sound(puzzle: Puzzle) {
@@ -49,7 +45,9 @@ test "every roost of the course can be made, and empties as it says" {
 }
 
 test "so can the roost of any night" {
-  expect_sound(roost(each("night-0000-01-01", "night-2027-01-08", "night-9999-12-31")).puzzle())
+  expect_sound(
+    roost_named(each("night-0000-01-01", "night-2027-01-08", "night-9999-12-31")).puzzle()
+  )
 }
 
 test "every night of a year is sound, and has a puzzle of its own" {
@@ -65,11 +63,11 @@ test "every night of a year is sound, and has a puzzle of its own" {
 }
 
 test "the next roost is the next one that isn't solved" {
-  expect next_roost(roost("lesson-4"), Set()) == roost("nook-1")
-  expect next_roost(roost("nook-1"), Set.of([Text("nook-2")])) == roost("nook-3")
-  expect next_roost(roost("canopy-24"), Set.of([Text("lesson-1")])) == roost("nook-1")
-  expect next_roost(roost("night-2027-01-08"), Set()) == roost("nook-1")
-  expect next_roost(roost("nook-1"), Set.of(course().map(id => id.slug()))) is none
+  expect next_roost(roost_named("lesson-4"), Set()) == roost_named("nook-1")
+  expect next_roost(roost_named("nook-1"), Set.of([Text("nook-2")])) == roost_named("nook-3")
+  expect next_roost(roost_named("canopy-24"), Set.of([Text("lesson-1")])) == roost_named("nook-1")
+  expect next_roost(roost_named("night-2027-01-08"), Set()) == roost_named("nook-1")
+  expect next_roost(roost_named("nook-1"), Set.of(course().map(id => id.slug()))) is none
 }
 
 // People have links to these and saved games of them, so a change to the setter mustn't alter them.
@@ -81,7 +79,7 @@ test "a name goes on giving the same puzzle" {
       5?  ??  4?  ?-
     ..  ..  ??  ??
     `)
-  clues = roost("nook-1").puzzle().clues
+  clues = roost_named("nook-1").puzzle().clues
   expect clues.size == drawn.size
   for cell, clue in clues {
     expect drawn.get(Cell { q: cell.q + 1, r: cell.r + 2 }) == clue
@@ -90,7 +88,7 @@ test "a name goes on giving the same puzzle" {
 
 // A short digest of where a roost's bats hang and what each one shows, which settles its answer.
 fn fingerprint(slug: Str) -> Text {
-  bats = roost(slug).puzzle().clues.map((cell, clue) => {
+  bats = roost_named(slug).puzzle().clues.map((cell, clue) => {
     "{cell.q},{cell.r},{clue.wave else 0},{clue.wings?.name else ""}"
   })
 
@@ -147,7 +145,7 @@ test "a link opens the puzzle that's pinned" with test_tabs {
   set_time_limit(120s)
   slug = each("bough-7", "canopy-24", "night-0000-01-01", "night-2027-01-08")
   tab = open_tab("/?roost={slug}")
-  clues = roost(slug).puzzle().clues
+  clues = roost_named(slug).puzzle().clues
   expect tab.count(css(".perch")) == clues.size
   for cell, clue in clues {
     expect read_sketch(drawn(tab, cell.q, cell.r)).values() == [clue]
@@ -172,7 +170,7 @@ test "after any roost, the nearest one that's left is offered" (
   unsolved = left + [0, 1, 2, 3].filter(place => lessons[place]).map(place => Place(place))
   solved =
     Set.of(all.filter(id => not unsolved.any(place => all[place] == id)).map(id => id.slug()))
-  for after in all + [roost("night-2027-01-08")] {
+  for after in all + [roost_named("night-2027-01-08")] {
     nearest = unsolved.min_by(place => remoteness(place, all.find(after)))
     expect (after, next_roost(after, solved)) == (after, nearest.map(place => all[place]))
   }

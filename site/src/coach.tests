@@ -1,5 +1,7 @@
 import test_tabs { BrowserTab, css, open_tab, wait }
-import ./helpers { bat, drawn, first_lesson, number, type_on, wave_shown }
+import ./helpers {
+  bat, click_all, drawn, first_lesson, is_picked, number, press_all, type_on, wave_shown,
+}
 
 with test_tabs
 
@@ -10,9 +12,7 @@ fn letter_at(tab: BrowserTab, place: Str) -> List<Text> {
 }
 
 fn follow_hints(tab: BrowserTab, count: Int) {
-  for _ in 0..count {
-    for button in ["Hint", "Show me why", "Fill it in"] { tab.click(button) }
-  }
+  for _ in 0..count { click_all(tab, ["Hint", "Show me why", "Fill it in"]) }
 }
 
 test "a hint says where to look, then why, and only then fills it in" {
@@ -64,7 +64,7 @@ test "a wrong note is a mistake, and only its wrong limit is taken off" {
   expect tab.count(css(".alarm")) == 0
   tab.click(bat(1, 0))
   tab.click("Hint")
-  expect tab.attribute(bat(2, 1), "aria-pressed") == "true"
+  expect is_picked(tab, 2, 1)
   expect sentences(tab) == ["Something that you’ve marked on bat A isn’t right."]
   tab.click("Show me what")
   expect sentences(tab) == ["A doesn’t leave within the waves that you’ve noted."]
@@ -88,7 +88,7 @@ test "a hint fills in a number, even while a limit's button is pressed" {
 }
 
 fn reasons(tab: BrowserTab) -> List<Text> {
-  for button in ["Hint", "Show me why"] { tab.click(button) }
+  click_all(tab, ["Hint", "Show me why"])
   sentences(tab)
 }
 
@@ -101,7 +101,7 @@ test "a hint starts from the player's crosses" {
     "So A’s wings are level.",
   ]
   expect tab.attribute(bat(1, 0), "aria-description") == "A"
-  for button in ["Close hint", "Rule out falling"] { tab.click(button) }
+  click_all(tab, ["Close hint", "Rule out falling"])
   expect reasons(tab) == ["You’ve ruled out the other two ways, so A’s wings are level."]
   tab.click("Fill it in")
   expect drawn(tab, 1, 0) == "5-"
@@ -116,7 +116,7 @@ test "a hint starts from the player's notes" {
     "Every way that A could open is still blocked in wave 5, so it leaves in wave 6 or later.",
     second,
   ]
-  for button in ["Close hint", "Not before", "Wave 6"] { tab.click(button) }
+  click_all(tab, ["Close hint", "Not before", "Wave 6"])
   expect tab.texts(css(".perch[aria-pressed=true] .note")) == ["6+"]
   picked = tab.attribute(css(".perch[aria-pressed=true]"), "id") else panic("a bat has no id")
   expect reasons(tab) == [second]
@@ -139,18 +139,14 @@ test "a hint closes at a move, at Escape and in another roost" {
   expect sentences(tab).is_empty()
 }
 
-fn is_picked_and_focused(tab: BrowserTab, q: Int, r: Int) -> Bool {
-  tab.attribute(bat(q, r), "aria-pressed") == "true" and tab.is_focused(bat(q, r))
-}
-
 test "Escape, Fill it in and Go back leave the focus on the picked bat" {
   tab = open_tab("/")
-  for key in "down down right right h escape".words() { tab.press(key) }
-  expect is_picked_and_focused(tab, 1, 0)
-  for key in "h enter enter".words() { tab.press(key) }
-  expect is_picked_and_focused(tab, 1, 0) and wave_shown(tab, 1, 0) == "1"
+  press_all(tab, "down down right right h escape")
+  expect is_picked(tab, 1, 0) and tab.is_focused(bat(1, 0))
+  press_all(tab, "h enter enter")
+  expect is_picked(tab, 1, 0) and tab.is_focused(bat(1, 0)) and wave_shown(tab, 1, 0) == "1"
   type_on(tab, 2, 2, "3 h tab enter")
-  expect is_picked_and_focused(tab, 2, 2) and wave_shown(tab, 2, 2) == ""
+  expect is_picked(tab, 2, 2) and tab.is_focused(bat(2, 2)) and wave_shown(tab, 2, 2) == ""
 }
 
 // A way to close a hint that doesn't itself move the focus out of it.
@@ -163,7 +159,7 @@ const closings: List<Closing> = [
 
 fn close_by(tab: BrowserTab, closing: Closing) {
   match closing {
-    :keys(keys) => for key in keys.words() { tab.press(key) }
+    :keys(keys) => press_all(tab, keys)
     :button(name) => tab.click(name)
     :another_tab => tab.store(:local, "progress", none)
     :browser_back => tab.back()
@@ -176,7 +172,7 @@ fn close_by(tab: BrowserTab, closing: Closing) {
 // The hint is about a mistake, and there's another roost to go back to.
 fn tab_with_hint() -> BrowserTab {
   tab = open_tab("/?roost=lesson-2")
-  for button in ["Roosts", "Lesson 1: Count the waves"] { tab.click(button) }
+  click_all(tab, ["Roosts", "Lesson 1: Count the waves"])
   type_on(tab, 2, 2, "3 h")
   tab
 }
@@ -203,7 +199,7 @@ test "a hint that closes with the focus elsewhere leaves it there" {
 test "a hint that solves the roost leaves the focus on the finale" {
   tab = open_tab("/")
   number(tab, first_lesson[..8])
-  for key in each("h enter enter", "h h h", "h 2").words() { tab.press(key) }
+  press_all(tab, each("h enter enter", "h h h", "h 2"))
   expect tab.is_focused(css(".finale"))
 }
 
@@ -215,7 +211,7 @@ test "three mistakes on one bat are taken off one at a time" {
     ("A’s wings don’t open that way.", "no wave, wings folded, not falling"),
     ("You’ve ruled out the way that A’s wings really open.", "no wave, wings folded"),
   ] {
-    for button in ["Hint", "Show me what"] { tab.click(button) }
+    click_all(tab, ["Hint", "Show me what"])
     expect sentences(tab) == [sentence]
     tab.click("Take it off")
     expect tab.name_of(bat(2, 0)) == "Row 1, column 4: {left}"
@@ -228,7 +224,7 @@ test "mistakes are taken off in the order that their bats really leave" {
   tab = open_tab("/")
   number(tab, [(3, 0, 4), (1, 2, 2), (2, 1, 1)])
   for left in ["4,,1", ",,1", ",,"] {
-    for button in ["Hint", "Show me what", "Take it off"] { tab.click(button) }
+    click_all(tab, ["Hint", "Show me what", "Take it off"])
     expect [(3, 0), (1, 2), (2, 1)].map(((q, r)) => wave_shown(tab, q, r)).join(",") == left
   }
 }

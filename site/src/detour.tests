@@ -1,14 +1,5 @@
 import ./game { Game, Move }
-import ./puzzle { Puzzle }
-import ./sketch { read_sketch }
-
-const free = Cell { q: 0, r: 0 }
-const waiting = Cell { q: 1, r: 0 }
-
-// The answer is `1/  2-`.
-fn pair() -> Game {
-  Game(Puzzle.of(read_sketch("?/  2?")) else panic("it should be a puzzle"))
-}
+import ./helpers { free, pair, waiting }
 
 fn detour_after(take game: Game, moves: List<(Cell, Move)>) -> Detour? {
   var position = Position { sheet: game.sheet }

@@ -1,5 +1,5 @@
 import test_tabs { BrowserTab, css, open_tab, wait }
-import ./helpers { drawn, first_lesson, number }
+import ./helpers { drawn, first_lesson, number, press_all }
 
 with test_tabs
 
@@ -53,7 +53,7 @@ test "one wave can be watched by itself, and then all of them again" {
 
 test "a solved roost can't be written on or undone" {
   tab = solved_tab()
-  for key in ["3", "backspace", "ctrl+z", "ctrl+y", "h"] { tab.press(key) }
+  press_all(tab, "3 backspace ctrl+z ctrl+y h")
   expect drawn(tab, 2, 2) == "2-" and tab.is_visible("Watch again") and not tab.is_visible("Redo")
 }
 

@@ -1,8 +1,8 @@
 import json
 import test_tabs { css, open_blank_tab, open_tab }
-import ./catalog { course, find_roost }
+import ./catalog { course }
 import ./game { Sheet }
-import ./helpers { solve }
+import ./helpers { roost_named, write_answer }
 import ./marks { mark_of }
 import ./progress { Progress }
 
@@ -11,13 +11,13 @@ with test_tabs
 test "the hardest roost doesn't lead to the first lesson" {
   set_time_limit(120s)
   tab = open_tab("/?roost=canopy-24")
-  solve(tab, "canopy-24")
+  write_answer(tab, "canopy-24")
   expect tab.texts(css(".finale a")) == ["On to Nook 1"]
 }
 
 // What a roost's finale offers when that roost and these others are solved.
 fn offer_after(slug: Str, others: List<Text>) -> Text {
-  bats = (find_roost(slug) else panic("there's no roost called {slug}")).puzzle().answer.bats
+  bats = roost_named(slug).puzzle().answer.bats
   won = Sheet { marks: Map.of(bats.keys(), cell => (cell, mark_of(bats[cell]))) }
   var kept = Progress { solved: Set.of(others) }
   kept.sheets[slug] = won

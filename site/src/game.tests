@@ -1,13 +1,6 @@
 import ./catalog { first_roost }
+import ./helpers { free, pair, waiting }
 import ./sketch { read_sketch }
-
-const free = Cell { q: 0, r: 0 }
-const waiting = Cell { q: 1, r: 0 }
-
-// The answer is `1/  2-`.
-fn pair(saved: Sheet = Sheet {}) -> Game {
-  Game(Puzzle.of(read_sketch("?/  2?")) else panic("it should be a puzzle"), saved: saved)
-}
 
 test "the game is won once every fact is right" {
   var game = pair()

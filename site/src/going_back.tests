@@ -1,18 +1,12 @@
-// Go back, as it's played on the page.
+// Go back, as it's played on the page. Most of these play on three bats of the first lesson, at
+// (3, 1), (1, 2) and (2, 2), whose waves are 3, 1 and 2.
 import random
 import test_tabs { BrowserTab, css, open_tab, wait }
-import ./helpers { bat, drawn, first_lesson, number, type_on, wave_shown }
+import ./helpers {
+  click_all, drawn, first_lesson, is_picked, is_pressed, number, type_on, wave_shown,
+}
 
 with test_tabs
-
-// Three bats of the first lesson, as (q, r). Their waves are 3, 1 and 2.
-const bat_q = (3, 1)
-const bat_s = (1, 2)
-const bat_r = (2, 2)
-
-fn write(tab: BrowserTab, moves: [((Int, Int), Int)]) {
-  number(tab, moves.map((((q, r), wave)) => (q, r, wave)))
-}
 
 // The first lesson's numbers and notes, row by row.
 fn written(tab: BrowserTab) -> Text {
@@ -22,10 +16,6 @@ fn written(tab: BrowserTab) -> Text {
     .chunks(3)
     .map(row => row.join(""))
     .join(" ")
-}
-
-fn is_picked(tab: BrowserTab, place: (Int, Int)) -> Bool {
-  tab.attribute(bat(place.0, place.1), "aria-pressed") == "true"
 }
 
 fn buttons(tab: BrowserTab) -> List<Text> { tab.texts(css(".hint button")) }
@@ -43,7 +33,7 @@ fn go_back(tab: BrowserTab, name: Str) {
 
 fn three_moves_astray() -> BrowserTab {
   tab = open_tab("/")
-  write(tab, [(bat_s, 1), (bat_r, 3), (bat_q, 4), ((1, 0), 1)])
+  number(tab, [(1, 2, 1), (2, 2, 3), (3, 1, 4), (1, 0, 1)])
   tab
 }
 
@@ -57,7 +47,7 @@ test "Go back takes back every move since the mistake, picks its bat and is save
   expect buttons(tab) == ["Take it off", "Go back 3 moves", "Close hint"]
   expect tab.is_focused("Take it off")
   tab.click("Go back 3 moves")
-  expect buttons(tab).is_empty() and is_picked(tab, bat_r)
+  expect buttons(tab).is_empty() and is_picked(tab, 2, 2)
   expect written(tab) == "... ... .1." and tab.is_visible("1 of 9 bats awake")
   tab.reload()
   expect written(tab) == "... ... .1."
@@ -78,8 +68,8 @@ test "Go back is one step for Undo and Redo, and the moves before it are still t
 
 test "Go back stops short of a mistake that was mended, and isn't in a hint about something new" {
   tab = open_tab("/")
-  write(tab, [(bat_r, 3), (bat_r, 2), (bat_s, 1)])
-  type_on(tab, bat_q.0, bat_q.1, "n 4")
+  number(tab, [(2, 2, 3), (2, 2, 2), (1, 2, 1)])
+  type_on(tab, 3, 1, "n 4")
   expect written(tab) == "... ..4+ .12"
   go_back(tab, "Go back 1 move")
   expect written(tab) == "... ... .12"
@@ -89,35 +79,35 @@ test "Go back stops short of a mistake that was mended, and isn't in a hint abou
 
 test "Go back goes past a mistake that was mended while another stood" {
   tab = open_tab("/")
-  write(tab, [(bat_r, 3), (bat_s, 1), (bat_q, 2), (bat_r, 2)])
-  expect offer(tab) == "Go back 4 moves" and is_picked(tab, bat_q)
+  number(tab, [(2, 2, 3), (1, 2, 1), (3, 1, 2), (2, 2, 2)])
+  expect offer(tab) == "Go back 4 moves" and is_picked(tab, 3, 1)
   tab.click("Go back 4 moves")
-  expect written(tab) == "... ... ..." and is_picked(tab, bat_r) and tab.is_disabled("Start over")
+  expect written(tab) == "... ... ..." and is_picked(tab, 2, 2) and tab.is_disabled("Start over")
   tab.click("Roosts")
   expect tab.count(css("a[data-status=unplayed]")) == 77
 }
 
 test "Go back counts no move that's undone, changed nothing or came before Start over" {
   tab = open_tab("/")
-  write(tab, [(bat_r, 3), (bat_s, 1)])
+  number(tab, [(2, 2, 3), (1, 2, 1)])
   tab.click("Undo")
-  type_on(tab, bat_q.0, bat_q.1, "n 1")
+  type_on(tab, 3, 1, "n 1")
   expect offer(tab) == "Go back 1 move"
-  for button in ["Close hint", "Start over"] { tab.click(button) }
-  write(tab, [(bat_q, 2)])
+  click_all(tab, ["Close hint", "Start over"])
+  number(tab, [(3, 1, 2)])
   go_back(tab, "Go back 1 move")
-  expect written(tab) == "... ... ..." and is_picked(tab, bat_q)
+  expect written(tab) == "... ... ..." and is_picked(tab, 3, 1)
 }
 
 test "there's no Go back for a mistake from before a reload" {
   tab = open_tab("/")
-  write(tab, [(bat_r, 3)])
+  number(tab, [(2, 2, 3)])
   tab.reload()
-  write(tab, [(bat_s, 1)])
+  number(tab, [(1, 2, 1)])
   expect offer(tab) is none
-  for button in ["Show me what", "Take it off"] { tab.click(button) }
+  click_all(tab, ["Show me what", "Take it off"])
   expect written(tab) == "... ... .1."
-  write(tab, [(bat_q, 2)])
+  number(tab, [(3, 1, 2)])
   go_back(tab, "Go back 1 move")
   expect written(tab) == "... ... .1."
 }
@@ -136,27 +126,27 @@ test "Take it off is a move too, while another mistake is left" {
   tab = three_moves_astray()
   for _ in 0..3 { tab.press("h") }
   go_back(tab, "Go back 4 moves")
-  expect written(tab) == "... ... .1." and is_picked(tab, bat_r)
+  expect written(tab) == "... ... .1." and is_picked(tab, 2, 2)
 }
 
 test "there's no Go back once another roost has been opened" {
   tab = three_moves_astray()
-  for button in ["Roosts", "Nook 1"] { tab.click(button) }
+  click_all(tab, ["Roosts", "Nook 1"])
   tab.back()
   expect written(tab) == "1.. ..4 .13" and offer(tab) is none
 }
 
 test "Go back never takes back another tab's moves" {
   (one, two) = (three_moves_astray(), open_tab("/"))
-  write(two, [((2, 0), 1)])
+  number(two, [(2, 0, 1)])
   wait(1s)
   expect offer(one) is none
-  write(one, [((3, 0), 2)])
+  number(one, [(3, 0, 2)])
   expect offer(one) is none
   two.click("Start over")
-  write(two, [(bat_s, 1)])
+  number(two, [(1, 2, 1)])
   wait(1s)
-  write(one, [(bat_q, 2)])
+  number(one, [(3, 1, 2)])
   go_back(one, "Go back 1 move")
   wait(1s)
   for tab in [one, two] { expect written(tab) == "... ... .1." }
@@ -164,7 +154,7 @@ test "Go back never takes back another tab's moves" {
 
 test "Go back changes nothing in a tab that slept through another's moves" {
   (tab, other) = (three_moves_astray(), open_tab("/", browser: "other"))
-  write(other, [(bat_r, 3), ((2, 0), 1)])
+  number(other, [(2, 2, 3), (2, 0, 1)])
   tab.store(:local, "progress", other.stored(:local, "progress"), is_heard: false)
   go_back(tab, "Go back 3 moves")
   expect buttons(tab).is_empty() and written(tab) == ".1. ... ..3" and tab.is_disabled("Undo")
@@ -173,11 +163,11 @@ test "Go back changes nothing in a tab that slept through another's moves" {
 
 test "a limit's button outlasts Go back, unless that picks another bat" {
   tab = open_tab("/")
-  (first, is_kept) = each((bat_q, true), (bat_r, false))
-  write(tab, [(first, 1), (bat_q, 2)])
+  (q, r, is_kept) = each((3, 1, true), (2, 2, false))
+  number(tab, [(q, r, 1), (3, 1, 2)])
   tab.click("By")
   go_back(tab, "Go back 2 moves")
-  expect (tab.attribute("By", "aria-pressed") == "true") == is_kept
+  expect is_pressed(tab, "By") == is_kept
 }
 
 test "the hint and the roost fit on a phone, and Go back keeps its place" {
@@ -201,6 +191,10 @@ test "the hint and the roost fit on a phone, and Go back keeps its place" {
     tab.click(main_button)
   }
 }
+
+// The random game is played on just these two bats.
+const bat_r = (2, 2)
+const bat_s = (1, 2)
 
 // What R and S show, and the bat that was picked as they came to show it.
 data Scene { shown: List<Text>, picked: (Int, Int) }
@@ -245,7 +239,8 @@ test "Go back agrees with a plain list of the moves, whatever is pressed" (seed:
       :go_back => if count > 0 {
         tab.click(name)
         expect scene(tab, picked).shown == scenes[scenes.size - 1 - count].shown
-        expect is_picked(tab, scenes[scenes.size - count].picked)
+        (q, r) = scenes[scenes.size - count].picked
+        expect is_picked(tab, q, r)
       }
       :reload => {
         tab.reload()

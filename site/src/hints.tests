@@ -2,19 +2,10 @@ import random
 import ./catalog { Level, RoostId, course, lesson_roosts, roosts_of }
 import ./comb { Axis, cells_within }
 import ./grow { grow_roost }
+import ./helpers { free, pair, waiting }
 import ./marks { Mark }
-import ./puzzle { Puzzle }
 import ./setter { set_puzzle }
-import ./sketch { read_sketch }
 import ./solver { solve }
-
-const free = Cell { q: 0, r: 0 }
-const waiting = Cell { q: 1, r: 0 }
-
-// The answer is `1/  2-`.
-fn pair() -> Game {
-  Game(Puzzle.of(read_sketch("?/  2?")) else panic("it should be a puzzle"))
-}
 
 test "the hint is the fact with the shortest reason" {
   chain: List<Inference> = [Inference { cell: free, look: :blockers }]

@@ -1,12 +1,9 @@
 import test_tabs { BrowserTab, css, open_tab, wait }
-import ./catalog { find_roost }
-import ./helpers { bat, drawn, number, type_on, wave_shown }
+import ./helpers {
+  bat, click_all, drawn, is_picked, number, press_all, roost_named, type_on, wave_shown,
+}
 
 with test_tabs
-
-fn click_all(tab: BrowserTab, buttons: List<Text>) {
-  for button in buttons { tab.click(button) }
-}
 
 fn pressed(tab: BrowserTab) -> List<Text> { tab.texts(css(".bounds [aria-pressed=true]")) }
 
@@ -19,7 +16,7 @@ test "a note is written from the pad or the keys, shown, read out, saved and era
   tab.click("Wave 2")
   expect wave_shown(tab, 2, 1) == "2+" and pressed(tab).is_empty()
   expect tab.name_of(bat(2, 1)) == "Row 2, column 5: wave 2 or later, wings level (given)"
-  for key in ["b", "4"] { tab.press(key) }
+  press_all(tab, "b 4")
   expect wave_shown(tab, 2, 1) == "2–4" and dimmed(tab) == "1"
   expect tab.name_of(bat(2, 1)) == "Row 2, column 5: waves 2 to 4, wings level (given)"
   click_all(tab, ["Not before", "Wave 2"])
@@ -73,7 +70,7 @@ test "one button is pressed at a time, until a number, itself or another bat rel
 test "another roost releases the button, though its first bat is in the same place" {
   tab = open_tab("/")
   click_all(tab, ["By", "Roosts", "Lesson 4: No standoffs"])
-  expect tab.attribute(bat(1, 0), "aria-pressed") == "true" and pressed(tab).is_empty()
+  expect is_picked(tab, 1, 0) and pressed(tab).is_empty()
 }
 
 test "notes and numbers leave wings and crosses alone, and the other way round" {
@@ -85,7 +82,7 @@ test "notes and numbers leave wings and crosses alone, and the other way round" 
 }
 
 test "a given number takes no note" {
-  clues = (find_roost("nook-1") else panic("there's no Nook 1")).puzzle().clues
+  clues = roost_named("nook-1").puzzle().clues
   cell = clues.keys().first_where(it => clues[it].wave == 5) else panic("no 5 is given")
   tab = open_tab("/?roost=nook-1")
   type_on(tab, cell.q, cell.r, "n")
@@ -96,7 +93,7 @@ test "a given number takes no note" {
 
 test "a note begins a night, and is shared by two tabs, started over and brought back" {
   slug = "night-2027-02-27"
-  clues = (find_roost(slug) else panic("there's no such night")).puzzle().clues
+  clues = roost_named(slug).puzzle().clues
   [a, b, ..] = clues.keys().filter(it => clues[it].wave is none) else panic("too much is given")
   one = open_tab("/?roost={slug}")
   type_on(one, a.q, a.r, "n 2")
@@ -139,7 +136,7 @@ test "on a phone a note leaves wings and crosses in view, and the roost and the 
   set_time_limit(120s)
   tab = open_tab("/?roost=canopy-24")
   tab.resize(375, 667)
-  for key in "n 3 b 5 l shift+r shift+f".words() { tab.press(key) }
+  press_all(tab, "n 3 b 5 l shift+r shift+f")
   wait(1s)
   expect tab.texts(css(".note")) == ["3–5"]
   expect tab.bounding_boxes(css(".hollow"))[0].width.to_fixed(1) == "36.7"

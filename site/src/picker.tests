@@ -1,7 +1,7 @@
 import json
 import test_tabs { BrowserTab, css, open_blank_tab, open_tab, wait }
 import ./game { Sheet }
-import ./helpers { bat, drawn, first_lesson, number, solve, write_a_mark }
+import ./helpers { bat, drawn, first_lesson, is_picked, number, write_a_mark, write_answer }
 import ./progress { Progress }
 
 with test_tabs
@@ -15,7 +15,7 @@ test "a roost is chosen from the list, and Back returns to the game as it was le
   expect tab.is_disabled("Undo") and tab.count(css(".perch")) > 40
   expect tab.count(css(".perch[aria-pressed=true]")) == 1
   tab.back()
-  expect tab.attribute(bat(1, 0), "aria-pressed") == "true"
+  expect is_picked(tab, 1, 0)
   expect tab.texts(css("h2")) == ["Lesson 1: Count the waves"] and drawn(tab, 2, 1) == "4-"
 }
 
@@ -157,7 +157,7 @@ test "a night is on the shelf only while it has marks and has never been solved"
   expect shelved_nights(tab) is none
   tab.click("Undo")
   expect shelved_nights(tab) == some(["Feb 27, 2027"])
-  solve(tab, "night-2027-02-27")
+  write_answer(tab, "night-2027-02-27")
   expect shelved_nights(tab) is none
   tab.click("Start over")
   write_a_mark(tab)

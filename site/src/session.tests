@@ -1,7 +1,7 @@
 import json
 import test_tabs { BrowserTab, css, open_blank_tab, open_tab, wait }
 import ./catalog { first_roost }
-import ./helpers { bat, drawn, first_lesson, number }
+import ./helpers { bat, click_all, drawn, first_lesson, is_pressed, number, press_all }
 
 with test_tabs
 
@@ -23,7 +23,7 @@ test "Undo and Redo go through the moves, and a new move ends Redo" {
 test "Undo keeps the last thousand steps" {
   set_time_limit(240s)
   tab = open_tab("/?roost=lesson-2")
-  for button in [Text("Falling"), bat(2, 0)] { tab.click(button) }
+  click_all(tab, ["Falling", bat(2, 0)])
   for _ in 0..1000 { tab.click("Level") }
   for _ in 0..999 { tab.click("Undo") }
   expect tab.is_enabled("Undo")
@@ -145,7 +145,7 @@ test "whatever a tab does, it builds on what another has saved, even if it never
   )
   tab.click(bat(1, 0))
   if starts_over { tab.click("Start over") }
-  for key in keys.words() { tab.press(key) }
+  press_all(tab, keys)
   expect top_row(tab) == expected
   tab.reload()
   expect top_row(tab) == expected
@@ -218,11 +218,11 @@ test "Start over can still be undone after a move in another tab's roost" {
 test "another tab ends Undo and Redo just when it changes this game" {
   set_time_limit(120s)
   one = open_tab("/?roost=lesson-2")
-  for key in ["l", "r", "ctrl+z"] { one.press(key) }
+  press_all(one, "l r ctrl+z")
   slug = each("lesson-2", "lesson-4")
   two = open_tab("/?roost={slug}")
   (keys, is_a_change) = each(("right", false), ("f", true), ("shift+f", true), ("f ctrl+z", false))
-  for key in keys.words() { two.press(key) }
+  press_all(two, keys)
   wait(1s)
   has_ended = slug == "lesson-2" and is_a_change
   expect one.is_disabled("Undo") == has_ended and one.is_disabled("Redo") == has_ended
@@ -257,7 +257,7 @@ test "a save with a note keeps its names, as it's read and as it's written" {
   expect tab.name_of(bat(2, 0)) == "Row 1, column 4: waves 3 to 4, wings falling, not level"
   tab.click("Roosts")
   expect tab.is_visible("Lesson 3: Think backward, begun") and tab.is_visible("Nook 2, solved")
-  for button in ["Close", "Level"] { tab.click(button) }
+  click_all(tab, ["Close", "Level"])
   written = tab.stored(:local, "progress") else panic("nothing was saved")
   (_, some(ending)) = text.cut_text(`"crosses"`) else panic("the text has crosses")
   expect written.ends_with(ending)
@@ -285,7 +285,7 @@ test "a save with one bad value is announced until the next move, and its text i
   tab.click("Wave 3")
   expect not is_told(tab)
   tab.reload()
-  expect not is_told(tab) and tab.attribute("Wave 3", "aria-pressed") == "true"
+  expect not is_told(tab) and is_pressed(tab, "Wave 3")
   expect tab.stored(:local, "progress.unread") == damaged
 }
 
@@ -298,7 +298,7 @@ fn come_upon(tab: BrowserTab, damaged: Str, reading: Reading) {
   match reading {
     :as_it_changes => wait(1s)
     :reload => tab.reload()
-    :list => for button in ["Roosts", "Close"] { tab.click(button) }
+    :list => click_all(tab, ["Roosts", "Close"])
     :mark => tab.press("3")
     :hint => for _ in 0..3 { tab.press("h") }
     :start_over => tab.click("Start over")
@@ -332,7 +332,7 @@ test "once it's dismissed, the message comes back only if the page finds a bad s
   set_time_limit(120s)
   tab = tab_with_unreadable_save()
   tab.click(each("OK", "Dismiss"))
-  for button in ["Roosts", "Close"] { tab.click(button) }
+  click_all(tab, ["Roosts", "Close"])
   expect not is_told(tab)
   again = each(Reading.as_it_changes, :reload, :mark)
   come_upon(tab, "8", again)
@@ -361,7 +361,7 @@ test "a tab that's open as the save is damaged keeps the games that it had read"
 test "the message outlasts all that isn't a move of this tab's" {
   tab = tab_with_unreadable_save()
   tab.click(bat(2, 0))
-  for key in ["right", "l", "backspace", "ctrl+z", "h"] { tab.press(key) }
+  press_all(tab, "right l backspace ctrl+z h")
   tab.click("Roosts")
   tab.click("Nook 1")
   number(open_tab("/?roost=lesson-1"), [(1, 0, 1)])
@@ -374,7 +374,7 @@ test "a move ends the message even when nothing can be saved" {
   tab.set_storage_full(true)
   for move in [(1, 0, 1), (2, 0, 3)] {
     number(tab, [move])
-    for button in ["Roosts", "Close"] { tab.click(button) }
+    click_all(tab, ["Roosts", "Close"])
     expect not is_told(tab)
   }
 
