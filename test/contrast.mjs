@@ -1,6 +1,7 @@
 #!/usr/bin/env node
 // With forced colors, light or dark, all that tells how the game stands is plain to see.
 import assert from "node:assert/strict";
+import { Mouse } from "./support/mouse.mjs";
 import { firstLesson, withPage } from "./support/page.mjs";
 
 // These are WCAG's least ratios, for text and for shapes.
@@ -43,9 +44,8 @@ async function expectChange(page, what, selector, change, pixels) {
 }
 
 async function expectShown(page, what, selector, pixels) {
-  const show = (visibility) => page.run((it, to) => document.querySelectorAll(it).forEach((each) => { each.style.visibility = to; }), selector, visibility);
-  await expectChange(page, what, selector, () => show("hidden"), pixels);
-  await show("");
+  await expectChange(page, what, selector, () => page.hide(selector), pixels);
+  await page.unhide(selector);
 }
 
 // Every word and icon in these elements stands out from what's behind it, unless it's on a button
@@ -80,19 +80,19 @@ async function expectFocusRing(page, selector) {
 
 async function checkThreeLessons(page) {
   await page.open("/?roost=lesson-1", 1280, 800);
-  await page.write(firstLesson);
+  await page.number(firstLesson);
   await page.visit("/?roost=lesson-2");
-  await page.press("Falling");
+  await page.clickButton("Falling");
   await page.visit("/?roost=lesson-3");
-  await page.press("Roosts");
+  await page.clickButton("Roosts");
   const [solved, begun, , untouched] = await looks(page, "a[href*=lesson]");
   expectUnlike(page, "Lesson 1 from Lesson 2", solved, begun, 200);
   expectUnlike(page, "Lesson 1 from Lesson 4", solved, untouched, 200);
   expectUnlike(page, "Lesson 2 from Lesson 4", begun, untouched, 200);
-  await page.press("Close");
+  await page.clickButton("Close");
 
-  await expectChange(page, "that Level is pressed", ".axis:nth-child(1) .choose", () => page.press("Level"), 1000);
-  await expectChange(page, "that Rule out is pressed", ".axis:nth-child(2) .rule-out", () => page.press("Rule out rising"), 1000);
+  await expectChange(page, "that Level is pressed", ".axis:nth-child(1) .choose", () => page.clickButton("Level"), 1000);
+  await expectChange(page, "that Rule out is pressed", ".axis:nth-child(2) .rule-out", () => page.clickButton("Rule out rising"), 1000);
   await expectLegible(page, ".axis [aria-pressed=true]");
   await expectShown(page, "a wingtip", ".wingtip", 300);
   await expectFocusRing(page, ".choose[aria-pressed=true]");
@@ -100,14 +100,14 @@ async function checkThreeLessons(page) {
 
 async function checkList(page) {
   await page.visit("/?roost=night-2020-02-02");
-  await page.press("Rule out level");
-  await page.press("Wave 1");
+  await page.clickButton("Rule out level");
+  await page.clickButton("Wave 1");
 
   // The open roost is marked too, which mustn't hide how it stands.
   const whileOpen = [];
   for (const lesson of [1, 2, 4]) {
     await page.visit(`/?roost=lesson-${lesson}`);
-    await page.press("Roosts");
+    await page.clickButton("Roosts");
     await expectLegible(page, ".shelves");
     const [open] = await looks(page, "a[aria-current]");
     for (const other of whileOpen) expectUnlike(page, `how Lesson ${lesson} stands while it's open`, open, other, 200);
@@ -119,12 +119,8 @@ async function checkList(page) {
   }
 }
 
-async function hover(page, selector) {
-  const [{ x, y }] = await page.boxes(selector);
-  await page.send("Input.dispatchMouseEvent", { type: "mouseMoved", x: x + 10, y: y + 10 });
-}
-
 async function checkPad(page, width, height) {
+  const mouse = new Mouse(page);
   await page.open("/?roost=lesson-3", width, height);
 
   // Between them, these bats have a given wave and given wings. The last has neither.
@@ -138,29 +134,29 @@ async function checkPad(page, width, height) {
     return it.ariaLabel ?? it.textContent;
   }));
   for (const [i, name] of names.entries()) {
-    await hover(page, `#button_${i}`);
-    await expectChange(page, `that ${name} is pressed`, `#button_${i}`, () => page.press(name), 1000);
+    await mouse.moveOnto(`#button_${i}`);
+    await expectChange(page, `that ${name} is pressed`, `#button_${i}`, () => page.clickButton(name), 1000);
     await expectLegible(page, `#button_${i}`);
-    await page.press(name);
+    await page.clickButton(name);
   }
 
-  await hover(page, "h1");
+  await mouse.moveOnto("h1");
   await expectChange(page, "that a note leaves a wave out", '[aria-label="Wave 1"]', async () => {
-    for (const name of ["Not before", "Wave 3"]) await page.press(name);
+    for (const name of ["Not before", "Wave 3"]) await page.clickButton(name);
   }, 50);
   await expectChange(page, "how many bats are awake", "progress", async () => {
-    for (const name of ["Wave 1", "Level"]) await page.press(name);
+    for (const name of ["Wave 1", "Level"]) await page.clickButton(name);
   });
   await page.waitFor(".clash");
   await expectLegible(page, ".clash");
-  await page.press("Hint");
+  await page.clickButton("Hint");
   await expectLegible(page, ".hint");
 }
 
 async function checkRoost(page) {
   // These wingtips are in the sky, over the trees, in a gap and on cells of several colors.
   await page.open("/?roost=lesson-1", 1280, 800);
-  await page.write(firstLesson.slice(0, 5));
+  await page.number(firstLesson.slice(0, 5));
   for (const [bat] of firstLesson) {
     await page.click(`#bat_${bat}`);
     await expectShown(page, `a wingtip of bat ${bat}`, ".wingtip", 300);
@@ -169,17 +165,17 @@ async function checkRoost(page) {
 
   await page.open("/?roost=lesson-3", 1280, 800);
   await page.click("#bat_2_0");
-  for (const name of ["Not before", "Wave 3", "Rule out rising", "Level"]) await page.press(name);
+  for (const name of ["Not before", "Wave 3", "Rule out rising", "Level"]) await page.clickButton(name);
   await page.click("#bat_1_0");
-  await page.press("Level");
+  await page.clickButton("Level");
   for (const part of [".cross", ".note", ".alarm", ".wave-badge", ".perch .spread .skin"]) await expectShown(page, part, part);
-  await page.press("Hint");
+  await page.clickButton("Hint");
   await expectShown(page, "a hint's letter", ".letter :is(rect, text)");
 }
 
 async function checkFinale(page) {
   await page.open("/?roost=lesson-1", 1280, 800);
-  await page.write(firstLesson);
+  await page.number(firstLesson);
   const show = async (wave) => {
     await page.click(`.wave-column[data-wave="${wave}"]`);
     await page.waitFor(`.wave-column[data-wave="${wave}"][aria-current=true]`);

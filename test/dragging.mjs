@@ -2,52 +2,10 @@
 // A pointer changes a bat's wings only by one unbroken drag that began on that bat. A page test
 // can't keep a release from the page, so these send the mouse's events one by one.
 import assert from "node:assert/strict";
+import { Mouse } from "./support/mouse.mjs";
 import { withPage } from "./support/page.mjs";
 
 const lesson = "/?roost=lesson-2";
-const bits = { left: 1, right: 2 };
-
-class Mouse {
-  held = new Set();
-
-  constructor(page) { this.page = page; }
-
-  send(type, button = [...this.held][0] ?? "none") {
-    const buttons = [...this.held].reduce((sum, it) => sum + bits[it], 0);
-    const clickCount = type == "mouseMoved" ? 0 : 1;
-    return this.page.send("Input.dispatchMouseEvent", { type, ...this.at, button, buttons, clickCount });
-  }
-
-  moveTo(x, y) {
-    this.at = { x, y };
-    return this.send("mouseMoved");
-  }
-
-  moveBy(across, down) { return this.moveTo(this.at.x + across, this.at.y + down); }
-
-  async moveOnto(selector) {
-    const [box] = await this.page.boxes(selector);
-    await this.moveTo(box.x + box.width / 2, box.y + box.height / 2);
-  }
-
-  down(button = "left") {
-    this.held.add(button);
-    return this.send("mousePressed", button);
-  }
-
-  up(button = "left") {
-    this.held.delete(button);
-    return this.send("mouseReleased", button);
-  }
-
-  async click(selector) {
-    await this.moveOnto(selector);
-    await this.down();
-    await this.up();
-  }
-
-  letGoUnseen() { this.held.clear(); }
-}
 
 async function visitAnotherTab(page) {
   const { targetId } = await page.send("Target.createTarget", { url: "about:blank" });
@@ -63,7 +21,7 @@ const [first, given] = ["#bat_1_0", "#bat_3_1"];
 async function checkClickAfterAnotherTab(page, isReloaded) {
   const mouse = new Mouse(page);
   await page.open(lesson, 1280, 800);
-  await page.press("Falling");
+  await page.clickButton("Falling");
   await mouse.moveOnto(first);
   await mouse.down();
   await visitAnotherTab(page);
@@ -77,7 +35,7 @@ async function checkClickAfterAnotherTab(page, isReloaded) {
     await page.visit(lesson);
     assert.equal(await drawn(page, first), "falling");
   } else {
-    await page.press("Undo");
+    await page.clickButton("Undo");
     assert.equal(await drawn(page, first), "folded");
     assert(await page.run(() => document.querySelector(".tools button").disabled));
   }

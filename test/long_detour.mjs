@@ -6,17 +6,17 @@ import { withPage } from "./support/page.mjs";
 await withPage(async (page) => {
   await page.open("/?roost=canopy-24", 1280, 800);
   const blank = await page.labels();
-  await page.press("Wave 3");
-  await page.press("Level", 999);
+  await page.clickButton("Wave 3");
+  await page.clickButton("Level", 999);
   const astray = await page.labels();
   assert.notDeepEqual(astray, blank);
 
   // By the second time, Undo has forgotten the first move.
   for (let i = 0; i < 2; i++) {
-    await page.press("Hint");
-    await page.press("Go back 1,000 moves");
+    await page.clickButton("Hint");
+    await page.clickButton("Go back 1,000 moves");
     assert.deepEqual(await page.labels(), blank);
-    await page.press("Undo");
+    await page.clickButton("Undo");
     assert.deepEqual(await page.labels(), astray);
   }
 });

@@ -42,7 +42,7 @@ async function checkWhilePlaying(page) {
 
   // This has numbered cells, red ones and a gap, which is beside the first bat of the second row.
   await page.open("/?roost=lesson-1", 1280, 800);
-  await page.write([["1_0", 1], ["3_0", 1], ["2_0", 1]]);
+  await page.number([["1_0", 1], ["3_0", 1], ["2_0", 1]]);
   await page.waitFor(".clashing");
   await page.freeze(1000);
   await countSeeThrough(page, "Lesson 1");
@@ -53,7 +53,7 @@ async function checkWhilePlaying(page) {
 
 async function checkFlight(page) {
   await page.open("/?roost=lesson-1", 1280, 800);
-  await page.write(firstLesson);
+  await page.number(firstLesson);
   await page.click(".tally button");
   await page.waitFor(".flown");
   const [cell] = await page.boxes(".vacated");

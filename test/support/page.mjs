@@ -56,7 +56,7 @@ function readPng(png) {
 
 export const overlap = (a, b) => a.left < b.right && b.left < a.right && a.top < b.bottom && b.top < a.bottom;
 
-// The waves of Lesson 1, for Page.write.
+// The waves of Lesson 1, for Page.number.
 export const firstLesson = Object.entries({ "1_0": 1, "2_0": 1, "3_0": 2, "0_1": 1, "2_1": 4, "3_1": 3, "0_2": 1, "1_2": 1, "2_2": 2 });
 
 class Page {
@@ -102,7 +102,7 @@ class Page {
   }
 
   // Clicks the button that has this name, without moving the pointer.
-  press(name, times = 1) {
+  clickButton(name, times = 1) {
     return this.run(async (wanted, count) => {
       const button = [...document.querySelectorAll("button")].find((it) => (it.ariaLabel ?? it.textContent) == wanted);
       if (!button) throw Error(`there's no button called ${wanted}`);
@@ -113,10 +113,10 @@ class Page {
     }, name, times);
   }
 
-  async write(bats) {
+  async number(bats) {
     for (const [bat, wave] of bats) {
       await this.click(`#bat_${bat}`);
-      await this.press(`Wave ${wave}`);
+      await this.clickButton(`Wave ${wave}`);
     }
   }
 
@@ -139,14 +139,22 @@ class Page {
     return readPng(Buffer.from(data, "base64"));
   }
 
+  // Hidden elements keep their places, so nothing else in the picture changes.
+  hide(selector) {
+    return this.run((it) => document.querySelectorAll(it).forEach((each) => { each.style.visibility = "hidden"; }), selector);
+  }
+
+  unhide(selector) {
+    return this.run((it) => document.querySelectorAll(it).forEach((each) => { each.style.visibility = ""; }), selector);
+  }
+
   // Finds out where some elements show, by hiding them. It returns a function that lists the points
   // of a box whose color they change by more than `least`, out of 255.
   async whereShown(selector) {
-    const show = (it, visibility) => document.querySelectorAll(it).forEach((each) => { each.style.visibility = visibility; });
     const shown = await this.picture();
-    await this.run(show, selector, "hidden");
+    await this.hide(selector);
     const hidden = await this.picture();
-    await this.run(show, selector, "");
+    await this.unhide(selector);
     return (box, least = 0) => {
       const points = [];
       for (let y = Math.max(0, Math.floor(box.top)); y < Math.min(this.height, box.bottom); y++) {
