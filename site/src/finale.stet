@@ -4,6 +4,7 @@ import ./address { link_to }
 import ./catalog { next_roost }
 import ./dusk
 import ./roost { Roost }
+import ./saving
 import ./session
 
 live answer = session.game.puzzle.answer
@@ -26,7 +27,7 @@ pub view Finale() {
       for wave in 1..=session.wave_count { <WaveColumn wave={wave}/> }
     </div>
     <p class="tip">"Each dot is a bat. Pick a wave to see it leave."</p>
-    if next_roost(session.id, session.progress.solved) is some(next) {
+    if next_roost(session.id, saving.progress.solved) is some(next) {
       <a class="button primary" href={link_to(next)}>
         "On to {next.title()}" <Icon name={icons.arrow_right}/>
       </a>

@@ -90,6 +90,9 @@ pub fn drawn(tab: BrowserTab, q: Int, r: Int) -> Text {
   wave + wings
 }
 
+// The top row of the first lesson, as it's drawn.
+pub fn top_row(tab: BrowserTab) -> Text { [1, 2, 3].map(q => drawn(tab, q, 0)).join(" ") }
+
 // All that a bat shows of its wave, whether that's a number or a note.
 pub fn wave_shown(tab: BrowserTab, q: Int, r: Int) -> Text {
   tab.texts(css("#bat_{q}_{r} .wave-badge, #bat_{q}_{r} .note")).join(" ")

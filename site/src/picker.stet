@@ -4,15 +4,16 @@ import time { Date }
 import ./address { link_to }
 import ./catalog { Level, RoostId, date_title, lesson_roosts, roosts_of }
 import ./modal { Modal }
+import ./saving
 import ./session
 
 fn today() -> Date { time.date(Clock.now() + 1m * Window.utc_offset_minutes()) }
 
 pub view Picker(on.close) {
   var tonight = today()
-  live unfinished = session.progress.unfinished_nights(@tonight)
+  live unfinished = saving.progress.unfinished_nights(@tonight)
 
-  task catch_up { session.catch_up() }
+  task catch_up { saving.catch_up() }
 
   <Modal title="Choose a roost" on.close={on.close()}>
     <div class="shelves">
@@ -34,7 +35,7 @@ pub view Picker(on.close) {
 }
 
 view Shelf(title: Str, blurb: Str, ids: [RoostId], on.pick) {
-  live solved = ids.count(id => session.progress.status(id.slug()) == :solved)
+  live solved = ids.count(id => saving.progress.status(id.slug()) == :solved)
 
   <section class.long={ids.size > 4}>
     <h3>{title} " " <small>"{@solved} of {ids.size} solved"</small></h3>
@@ -66,7 +67,7 @@ view UnfinishedNights(nights: [Date], on.pick) {
 }
 
 view RoostLink(id: RoostId, children: view(), on.pick) {
-  live status = session.progress.status(id.slug())
+  live status = saving.progress.status(id.slug())
 
   <a
     href={link_to(id)}

@@ -46,6 +46,9 @@ pub fn Progress.game(self, slug: Str, take puzzle: Puzzle) -> Game {
 
 pub data Step { before: Sheet, after: Sheet }
 
+// A press that changes nothing isn't a move.
+pub fn Step.is_a_move(self) -> Bool { @after != @before }
+
 // Makes a move in the game that's saved. A solved roost is left as it is.
 pub fn Progress.play(edit self, slug: Str, puzzle: Puzzle, cell: Cell, move: Move) -> Step {
   // No other bat loses what was saved on it, whatever the player's tab was showing.

@@ -1,24 +1,14 @@
 // The game that's on the screen, and all that the player can do to it.
-import storage
 import extra/undo { History }
-import widgets/toasts
 import ./address
 import ./clashes { all_clashes }
 import ./comb { Axis, Cell }
 import ./detour { Position }
 import ./game { Move, Sheet }
 import ./limits { Bound }
-import ./progress { Progress, Step }
+import ./progress { Step }
 import ./roost { Wave }
-
-live saved = storage.slot("progress", Progress {})
-
-// The slot's own on.outside_change doesn't run for text that it can't read.
-live other_tabs = storage.watch("progress", on.outside_change: catch_up())
-
-// The save's text while it can't be read, so that the player is told of each such text just once.
-var unreadable_text: Text? = none
-var is_telling_of_loss = false
+import ./saving
 
 pub var id = address.wanted_roost
 live puzzle = @id.puzzle()
@@ -34,8 +24,7 @@ var history = History<Position>.new()
 // would wipe out its moves.
 var position = Position {}
 
-pub live progress = @saved.value
-pub live game = @progress.game(@id.slug(), @puzzle)
+pub live game = saving.progress.game(@id.slug(), @puzzle)
 pub live is_solved = @game.is_solved()
 pub live clashes = all_clashes(@game.sheet)
 pub live wave_count = @puzzle.answer.wave_count()
@@ -55,39 +44,6 @@ task follow_address {
   forget_moves()
 }
 
-task tell_of_loss {
-  run while @is_telling_of_loss
-
-  // Unlike a plain toast, one with a button goes when its task is stopped.
-  message = "Your saved games couldn’t be read, so every roost starts afresh."
-  _ = await toasts.show_with_button(message, "OK", kind: :warning, duration: 0s)
-  @is_telling_of_loss = false
-}
-
-task check_save {
-  restart on @saved.is_unreadable
-
-  catch_up()
-}
-
-// A tab that was frozen, or in the back/forward cache, hasn't heard what others saved meanwhile.
-pub fn catch_up() {
-  @saved.read_again()
-  text = if @saved.is_unreadable { Storage.get(:local, "progress") } else { none }
-  if text is not none and text != @unreadable_text { @is_telling_of_loss = true }
-  @unreadable_text = text
-}
-
-// A move ends the message, unless it's the move that comes upon the unreadable save.
-fn change_save<R: Owned>(make_move: pure fn(edit Progress) -> R) -> R {
-  was_telling = @is_telling_of_loss
-  catch_up()
-  before = @game.sheet
-  outcome = @saved.change(make_move)
-  if was_telling and @game.sheet != before { @is_telling_of_loss = false }
-  outcome
-}
-
 pub fn select(cell: Cell) {
   if cell != @selected { @noting = none }
   @selected = cell
@@ -100,10 +56,7 @@ pub fn toggle_noting(bound: Bound) {
 }
 
 // Makes a move on the selected bat.
-pub fn play(move: Move) {
-  (slug, open, cell) = (@id.slug(), @puzzle, @selected)
-  remember(change_save(it => it.play(slug, open, cell, move)))
-}
+pub fn play(move: Move) { remember(saving.play(@id.slug(), @puzzle, @selected, move)) }
 
 // Choosing what a bat already shows takes it off again.
 pub fn toggle_wave(wave: Wave) {
@@ -119,10 +72,7 @@ pub fn toggle_wings(axis: Axis) {
 }
 
 // This doesn't ask first, since it's one more step that Undo can take back.
-pub fn start_over() {
-  (slug, open) = (@id.slug(), @puzzle)
-  remember(change_save(it => it.start_over(slug, open)))
-}
+pub fn start_over() { remember(saving.start_over(@id.slug(), @puzzle)) }
 
 // Like Start over, this is one more step that Undo can take back.
 pub fn go_back() {
@@ -139,7 +89,7 @@ fn remember(step: Step) {
     @position.sheet = step.before
   }
 
-  if step.after != step.before {
+  if step.is_a_move() {
     @history.record(@position)
     @position = @position.after(step.after, @selected, @puzzle.answer)
   }
@@ -165,8 +115,7 @@ pub fn redo() {
 
 // Saves this sheet in place of the position's. Returns false if another tab has changed the game.
 fn retrace_to(sheet: Sheet) -> Bool {
-  (slug, open, step) = (@id.slug(), @puzzle, Step { before: @position.sheet, after: sheet })
-  is_saved = change_save(it => it.retrace(slug, open, step))
+  is_saved = saving.retrace(@id.slug(), @puzzle, Step { before: @position.sheet, after: sheet })
   if not is_saved { forget_moves() }
   is_saved
 }
