@@ -11,6 +11,7 @@ import ./labels { describe_bat, note_text }
 import ./layout { Frame, frame_around, gaps, hexagon, place }
 import ./limits { Limits }
 import ./marks { Mark }
+import ./playing
 import ./session
 
 pub fn focus_bat(cell: Cell) { Window.focus("bat_{cell.q}_{cell.r}") }
@@ -36,14 +37,14 @@ pub view Board() {
   </Layer>
   <div class="below-header">
     <Layer frame={@frame} aria-hidden="true">
-      if not session.is_solved { <Wingtips cell={session.selected}/> }
+      if not session.is_solved { <Wingtips cell={playing.selected}/> }
     </Layer>
   </div>
   <Layer frame={@frame} class="board" role="group" aria-label="The roost">
     if session.is_solved {
       <Flight/>
     } else {
-      <path class="selection" d={hexagon} transform={place(session.selected)}/>
+      <path class="selection" d={hexagon} transform={place(playing.selected)}/>
       for cell in @bats key cell { <Perch cell={cell}/> }
       if coach.words is some(words) { <HintMarks words={words}/> }
     }
@@ -88,7 +89,7 @@ view Perch(cell: Cell) {
   live clue = session.game.clue(cell)
   live written = session.game.mark(cell)
   live mark = Mark { ..@written, wings: dragging.preview(cell) else @written.wings }
-  live is_selected = cell == session.selected
+  live is_selected = cell == playing.selected
 
   <g
     class="perch"
@@ -100,8 +101,8 @@ view Perch(cell: Cell) {
     aria-description={coach.words?.letter_of(cell) else session.clashes.get(cell)?.sentence()}
     aria-pressed={@is_selected}
     tabindex={if @is_selected { 0 } else { -1 }}
-    on.click={session.select(cell)}
-    on.keydown.enter={session.select(cell)}
+    on.click={playing.select(cell)}
+    on.keydown.enter={playing.select(cell)}
     on.pointerdown={dragging.begin(cell, event)}
     on.pointermove={dragging.follow(event)}
     on.pointerup={dragging.end(event)}

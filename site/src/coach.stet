@@ -3,6 +3,8 @@ import icons { Icon }
 import ./board { focus_bat }
 import ./explain { Explanation, explain, nudge }
 import ./hints { Hint, hint_for, move_for }
+import ./history
+import ./playing
 import ./session
 
 data Advice { hint: Hint, words: Explanation, is_explained: Bool = false }
@@ -22,7 +24,7 @@ task close_after_a_move {
 // The focus would be lost with the hint. In a solved roost, the finale takes it.
 pub fn close() {
   has_focus = Window.find(".hint, .hint *", "class").any(((_, is_focused)) => is_focused)
-  if has_focus and not session.is_solved { focus_bat(session.selected) }
+  if has_focus and not session.is_solved { focus_bat(playing.selected) }
   @advice = none
 }
 
@@ -36,14 +38,14 @@ pub fn tell_more() {
 
 fn open() {
   hint = hint_for(session.game) else panic("an unsolved roost has no hint")
-  session.select(hint.cell())
+  playing.select(hint.cell())
   @advice = Advice { hint, words: nudge(hint) }
 }
 
 fn follow(hint: Hint) {
   cell = hint.cell()
-  session.select(cell)
-  session.play(match hint {
+  playing.select(cell)
+  playing.play(match hint {
     :next(deduction) => move_for(deduction.fact)
     :mistake(_, :wave) => :set_wave(none)
     :mistake(_, :limit(bound)) => :set_limit(bound, none)
@@ -55,7 +57,7 @@ fn follow(hint: Hint) {
 }
 
 fn go_back() {
-  session.go_back()
+  if history.go_back() is some(cell) { playing.select(cell) }
   close()
 }
 
@@ -79,7 +81,7 @@ pub view HintCard() {
       <button class="primary" autofocus on.click={tell_more()}>
         {offer(given.is_explained, is_mistake)}
       </button>
-      if is_mistake and session.moves_astray is some(count) {
+      if is_mistake and history.moves_astray is some(count) {
         <button class="go-back" on.click={go_back()}>
           "Go back {count.with_noun("move", "moves")}"
         </button>

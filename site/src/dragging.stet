@@ -1,6 +1,7 @@
 // A drag across a bat, which opens its wings along the drag's line when the pointer is let go.
 import browser
 import ./comb { Axis, Cell }
+import ./playing
 import ./session
 import ./steering { axis_of_drag }
 
@@ -44,7 +45,7 @@ pub fn preview(cell: Cell) -> Axis? {
 
 pub fn begin(cell: Cell, event: PointerEvent) {
   if is_second_finger(event) { return }
-  session.select(cell)
+  playing.select(cell)
   if event.button == 0 and session.game.clue(cell).wings is none {
     @drag = Drag { cell, pointer: event.id, x: event.client_x, y: event.client_y }
   }
@@ -75,8 +76,8 @@ pub fn end(event: PointerEvent) {
 fn write_wings() {
   ended = @drag.take() else return
   axis = ended.axis else return
-  session.select(ended.cell)
-  session.play(:set_wings(axis))
+  playing.select(ended.cell)
+  playing.play(:set_wings(axis))
 }
 
 pub fn cancel() { @drag = none }

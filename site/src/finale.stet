@@ -3,6 +3,8 @@ import icons { Icon }
 import ./address { link_to }
 import ./catalog { next_roost }
 import ./dusk
+import ./history
+import ./playing
 import ./roost { Roost }
 import ./saving
 import ./session
@@ -36,9 +38,9 @@ pub view Finale() {
     }
     <div class="again">
       <button on.click={dusk.watch()}><Icon name={icons.play}/>"Watch again"</button>
-      <button on.click={session.start_over()}><Icon name={icons.rotate_ccw}/>"Start over"</button>
-      if session.can_redo {
-        <button on.click={session.redo()}><Icon name={icons.redo_2}/>"Redo"</button>
+      <button on.click={playing.start_over()}><Icon name={icons.rotate_ccw}/>"Start over"</button>
+      if history.can_redo {
+        <button on.click={history.redo()}><Icon name={icons.redo_2}/>"Redo"</button>
       }
     </div>
   </div>

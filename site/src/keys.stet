@@ -4,8 +4,10 @@ import widgets/shortcuts { Command, Keys }
 import ./board { focus_bat }
 import ./coach
 import ./comb { Axis }
+import ./history
 import ./labels { bound_title }
 import ./limits { Bound }
+import ./playing
 import ./roost { Wave }
 import ./session
 import ./steering { Heading, step }
@@ -79,19 +81,19 @@ pub fn press(key: KeyEvent) {
   if key.repeat and action is not (:go(_) | :undo | :redo) { return }
   match action {
     :go(heading) => go(heading)
-    :wave(wave) => if wave <= session.wave_count { session.toggle_wave(wave) }
-    :note(bound) => session.toggle_noting(bound)
-    :wings(axis) => session.toggle_wings(axis)
-    :rule_out(axis) => session.play(:toggle_cross(axis))
-    :erase => session.play(:erase)
-    :undo => session.undo()
-    :redo => session.redo()
+    :wave(wave) => if wave <= session.wave_count { playing.toggle_wave(wave) }
+    :note(bound) => playing.toggle_noting(bound)
+    :wings(axis) => playing.toggle_wings(axis)
+    :rule_out(axis) => playing.play(:toggle_cross(axis))
+    :erase => playing.play(:erase)
+    :undo => history.undo()
+    :redo => history.redo()
     :hint => coach.tell_more()
     :close_hint => coach.close()
   }
 }
 
 fn go(heading: Heading) {
-  session.select(step(session.game.puzzle.clues.keys(), session.selected, heading))
-  focus_bat(session.selected)
+  playing.select(step(session.game.puzzle.clues.keys(), playing.selected, heading))
+  focus_bat(playing.selected)
 }

@@ -6,12 +6,13 @@ import ./labels { axis_title, bound_title }
 import ./layout { hexagon }
 import ./limits { Bound }
 import ./marks { Mark }
+import ./playing
 import ./roost { Wave }
 import ./session
 
-live mark = session.game.mark(session.selected)
-live limits = session.game.limits(session.selected)
-live clue = session.game.clue(session.selected)
+live mark = session.game.mark(playing.selected)
+live limits = session.game.limits(playing.selected)
+live clue = session.game.clue(playing.selected)
 
 pub view Pad() {
   <div class="pad">
@@ -38,7 +39,7 @@ pub view Pad() {
 }
 
 view BoundButton(bound: Bound) {
-  <button aria-pressed={session.noting == bound} on.click={session.toggle_noting(bound)}>
+  <button aria-pressed={playing.noting == bound} on.click={playing.toggle_noting(bound)}>
     {bound_title(bound)}
   </button>
 }
@@ -50,7 +51,7 @@ view WaveButton(wave: Wave) {
     data-wave={wave}
     aria-label="Wave {wave}"
     aria-pressed={@mark.wave == wave}
-    on.click={session.toggle_wave(wave)}
+    on.click={playing.toggle_wave(wave)}
   >
     "{wave}"
   </button>
@@ -58,7 +59,7 @@ view WaveButton(wave: Wave) {
 
 view WingButtons(axis: Axis) {
   <div class="axis">
-    <button class="choose" aria-pressed={@mark.wings == axis} on.click={session.toggle_wings(axis)}>
+    <button class="choose" aria-pressed={@mark.wings == axis} on.click={playing.toggle_wings(axis)}>
       <svg viewBox="-50 -52 100 104" aria-hidden="true">
         <path class="cell" d={hexagon}/>
         <Bat mark={Mark { wings: axis }} clue={@clue}/>
@@ -68,8 +69,8 @@ view WingButtons(axis: Axis) {
     <button
       class="rule-out"
       aria-label="Rule out {axis.name}"
-      aria-pressed={session.game.crossed_axes(session.selected).has(axis)}
-      on.click={session.play(:toggle_cross(axis))}
+      aria-pressed={session.game.crossed_axes(playing.selected).has(axis)}
+      on.click={playing.play(:toggle_cross(axis))}
     >
       <Icon name={icons.x}/><span>"Rule out"</span>
     </button>

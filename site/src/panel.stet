@@ -2,8 +2,10 @@
 import icons { Icon }
 import ./coach { HintCard }
 import ./finale { Finale }
+import ./history
 import ./lessons { advice }
 import ./pad { Pad }
+import ./playing
 import ./session
 
 pub view Panel() {
@@ -32,19 +34,19 @@ view Standing() {
 }
 
 view Tools() {
-  live can_erase = session.game.can_erase(session.selected)
+  live can_erase = session.game.can_erase(playing.selected)
 
   <div class="tools">
-    <button disabled={not session.can_undo} on.click={session.undo()}>
+    <button disabled={not history.can_undo} on.click={history.undo()}>
       <Icon name={icons.undo_2}/>"Undo"
     </button>
-    <button disabled={not session.can_redo} on.click={session.redo()}>
+    <button disabled={not history.can_redo} on.click={history.redo()}>
       <Icon name={icons.redo_2}/>"Redo"
     </button>
-    <button disabled={not @can_erase} on.click={session.play(:erase)}>
+    <button disabled={not @can_erase} on.click={playing.play(:erase)}>
       <Icon name={icons.eraser}/>"Erase"
     </button>
-    <button disabled={session.game.is_untouched()} on.click={session.start_over()}>
+    <button disabled={session.game.is_untouched()} on.click={playing.start_over()}>
       <Icon name={icons.rotate_ccw}/>"Start over"
     </button>
     <button class="ask" disabled={coach.is_open} on.click={coach.tell_more()}>
@@ -59,14 +61,14 @@ view Message() {
   <div class="message" role="status">
     if coach.is_open {
       <HintCard/>
-    } else if session.clashes.get(session.selected) is some(clash) {
+    } else if session.clashes.get(playing.selected) is some(clash) {
       <p class="clash">{clash.sentence()}</p>
     } else if @clash_count > 0 {
       <p class="clash">
         "{@clash_count.with_noun("bat breaks", "bats break")} the rule. "
         "Pick one that’s marked ! to see why."
       </p>
-    } else if session.game.mark(session.selected).wings is not none {
+    } else if session.game.mark(playing.selected).wings is not none {
       <p class="tip">"The dashed cells have to be empty before this bat can leave."</p>
     } else {
       <p class="tip">

@@ -3,6 +3,7 @@ import test_tabs { BrowserTab, css, open_blank_tab, open_tab, wait }
 import ./catalog { first_roost }
 import ./helpers { bat, click_all, drawn, first_lesson, number, press_all, top_row }
 import ./progress { Progress }
+import ./roost { Wave }
 
 with test_tabs
 
