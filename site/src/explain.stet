@@ -1,9 +1,9 @@
 // Puts a hint into words. The bats that it mentions get letters, and the one it's about is A.
 import ./comb { Axis, Cell }
 import ./game { Cross, Sheet }
-import ./hints { Deduction, Hint, Slip, starting_notes }
-import ./notes {
-  Inference, Note, Notes, allows, allows_bat, conclusion, earliest, latest, objection,
+import ./hints { Deduction, Hint, Slip, starting_knowledge }
+import ./inferences {
+  Inference, Knowledge, Options, allows, allows_bat, conclusion, earliest, latest, objection,
 }
 import ./roost { Roost, wave_limit }
 
@@ -40,20 +40,20 @@ table describe_slip(slip: Slip) -> Str {
 }
 
 fn explain_deduction(deduction: Deduction, sheet: Sheet) -> Explanation {
-  // Each step is told from notes that are true of the answer. Its wording is only tested.
-  claim before Explanation.tell(_, inference, known, learned) {
+  // Each step is told from knowledge that's true of the answer. Its wording is only tested.
+  claim before Explanation.tell(_, inference, told_from, learned) {
     every roost: Roost {
       if sheet.is_true_of(roost) {
-        allows(known, roost) and allows_bat(learned, roost, inference.cell)
+        allows(told_from, roost) and allows_bat(learned, roost, inference.cell)
       }
     }
   }
 
-  var story = Explanation { lettered: [deduction.cell] }, notes = starting_notes(sheet)
+  var story = Explanation { lettered: [deduction.cell] }, known = starting_knowledge(sheet)
   for inference in deduction.chain {
-    note = conclusion(notes, inference) else panic("a step of the hint shows nothing new")
-    story.tell(inference, notes, note)
-    notes[inference.cell] = note
+    options = conclusion(known, inference) else panic("a step of the hint shows nothing new")
+    story.tell(inference, known, options)
+    known[inference.cell] = options
   }
 
   if deduction.fact is :wings(axis) {
@@ -64,12 +64,12 @@ fn explain_deduction(deduction: Deduction, sheet: Sheet) -> Explanation {
   story
 }
 
-fn Explanation.tell(edit self, inference: Inference, notes: Notes, learned: Note) {
+fn Explanation.tell(edit self, inference: Inference, known: Knowledge, learned: Options) {
   cell = inference.cell
   sentence = match inference.look {
-    :blockers => @about_blockers(cell, notes, learned)
-    :waiter(axis, side) => @about_waiter(cell, cell.beside(axis, side), notes, learned)
-    :room(axis) => @about_room(cell, axis, notes)
+    :blockers => @about_blockers(cell, known, learned)
+    :waiter(axis, side) => @about_waiter(cell, cell.beside(axis, side), known, learned)
+    :room(axis) => @about_room(cell, axis, known)
   }
 
   @sentences.push(sentence)
@@ -81,12 +81,12 @@ fn Explanation.name(edit self, cell: Cell) -> Text {
   @letter_of(cell) else panic("the bat has just been given a letter")
 }
 
-fn Explanation.about_blockers(edit self, cell: Cell, notes: Notes, learned: Note) -> Text {
+fn Explanation.about_blockers(edit self, cell: Cell, known: Knowledge, learned: Options) -> Text {
   bat = @name(cell)
   [axis] = learned.axes
-    else return "Every way that {bat} could open is {bounds(notes[cell], learned)}, so it leaves {when(learned)}."
+    else return "Every way that {bat} could open is {bounds(known[cell], learned)}, so it leaves {when(learned)}."
 
-  blockers = cell.span(axis).filter(other => notes.has(other))
+  blockers = cell.span(axis).filter(other => known.has(other))
   if blockers.is_empty() {
     return "Nothing blocks {bat}’s wings, so it leaves in wave 1."
   }
@@ -96,13 +96,13 @@ fn Explanation.about_blockers(edit self, cell: Cell, notes: Notes, learned: Note
 }
 
 // What a bat's neighbors have just shown about when it has room.
-fn bounds(known: Note, learned: Note) -> Text {
+fn bounds(before: Options, learned: Options) -> Text {
   var parts = List<Text>()
-  if learned.earliest > known.earliest {
+  if learned.earliest > before.earliest {
     parts.push("still blocked in wave {learned.earliest - 1}")
   }
 
-  if learned.latest < known.latest { parts.push("clear by wave {learned.latest}") }
+  if learned.latest < before.latest { parts.push("clear by wave {learned.latest}") }
   parts.join(" and ")
 }
 
@@ -110,35 +110,35 @@ fn Explanation.about_waiter(
   edit self,
   cell: Cell,
   waiter: Cell,
-  notes: Notes,
-  learned: Note,
+  known: Knowledge,
+  learned: Options,
 ) -> Text {
   (bat, other) = (@name(cell), @name(waiter))
-  (its_wave, our_wave) = (when(notes[waiter]), when(learned))
-  if learned.earliest > earliest(notes, cell) {
+  (its_wave, our_wave) = (when(known[waiter]), when(learned))
+  if learned.earliest > earliest(known, cell) {
     "{other} leaves {its_wave}, and only {bat} can hold it up that long. So {bat} leaves {our_wave}."
   } else {
     "{other} waits for {bat} and leaves {its_wave}, so {bat} leaves {our_wave}."
   }
 }
 
-fn Explanation.about_room(edit self, cell: Cell, axis: Axis, notes: Notes) -> Text {
+fn Explanation.about_room(edit self, cell: Cell, axis: Axis, known: Knowledge) -> Text {
   bat = @name(cell)
-  reason: Text = match objection(notes, cell, axis) else panic("nothing rules this axis out") {
+  reason: Text = match objection(known, cell, axis) else panic("nothing rules this axis out") {
     :deadlock(other) => "it and {@name(other)} would wait for each other"
     :stays_too_long(other) => "{@name(other)} is in the way, and doesn’t leave before it"
     :clear_too_soon => {
-      gone_by = 1 + max(latest(notes, cell.left(axis)), latest(notes, cell.right(axis)))
-      "it would be gone by wave {gone_by}, but it leaves {when(notes[cell])}"
+      gone_by = 1 + max(latest(known, cell.left(axis)), latest(known, cell.right(axis)))
+      "it would be gone by wave {gone_by}, but it leaves {when(known[cell])}"
     }
   }
 
   "{bat}’s wings can’t be {axis.name}: {reason}."
 }
 
-fn when(note: Note) -> Text {
-  if note.earliest == note.latest { return "in wave {note.earliest}" }
-  if note.latest == wave_limit { return "in wave {note.earliest} or later" }
-  if note.earliest == 1 { return "by wave {note.latest}" }
-  "in one of waves {note.earliest} to {note.latest}"
+fn when(options: Options) -> Text {
+  if options.earliest == options.latest { return "in wave {options.earliest}" }
+  if options.latest == wave_limit { return "in wave {options.earliest} or later" }
+  if options.earliest == 1 { return "by wave {options.latest}" }
+  "in one of waves {options.earliest} to {options.latest}"
 }

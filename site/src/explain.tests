@@ -5,9 +5,9 @@ import time { Date }
 import ./catalog { RoostId, course }
 import ./game { Game }
 import ./hints { hint_for, move_for }
+import ./inferences { Look, Time }
 import ./listener { Listener }
 import ./marks { Fact }
-import ./notes { Look, Time }
 import ./roost { Wave }
 import ./sketch { read_sketch }
 
@@ -36,7 +36,7 @@ test "a bat with a neighbor on every axis can't leave first" {
 }
 
 fn span_of_waves(from: Time, to: Time) -> Text {
-  when(Note { earliest: from, latest: to, axes: [] })
+  when(Options { earliest: from, latest: to, axes: [] })
 }
 
 test span_of_waves {

@@ -1,9 +1,9 @@
 // Finds the easiest thing that the player could work out next.
 import ./comb { Cell }
 import ./game { Cross, Game, Move, Sheet }
+import ./inferences { Inference, Knowledge, Time, allows, infer, knowledge_from }
 import ./limits { Bound, leaves_within }
 import ./marks { Fact, Marks, fits }
-import ./notes { Inference, Notes, Time, allows, infer, notes_from }
 import ./roost { Roost, wave_limit }
 import ./solver { think_once }
 
@@ -86,19 +86,19 @@ fn find_mistake(game: Game) -> (Cell, Slip)? {
 }
 
 // All that the player has written, for a hint to start from.
-pub fn starting_notes(sheet: Sheet) -> Notes {
+pub fn starting_knowledge(sheet: Sheet) -> Knowledge {
   claim every roost: Roost {
     if sheet.is_true_of(roost) { allows(result, roost) }
   }
 
-  var notes = notes_from(sheet.marks)
+  var known = knowledge_from(sheet.marks)
   for cell, limits in sheet.limits {
-    notes[cell].earliest = Time(limits.lower)
-    notes[cell].latest = Time(limits.upper else wave_limit)
+    known[cell].earliest = Time(limits.lower)
+    known[cell].latest = Time(limits.upper else wave_limit)
   }
 
-  for cross in sheet.crosses { notes[cross.cell].axes.retain(axis => axis != cross.axis) }
-  notes
+  for cross in sheet.crosses { known[cross.cell].axes.retain(axis => axis != cross.axis) }
+  known
 }
 
 fn easiest_deduction(sheet: Sheet) -> Deduction? {
@@ -116,12 +116,12 @@ fn easiest_deduction(sheet: Sheet) -> Deduction? {
 // can take more rounds than the setter allowed, since the player's own facts change what a round
 // does.
 fn shortest_chain(sheet: Sheet) -> (Cell, List<Inference>)? {
-  var notes = starting_notes(sheet), thoughts = List<Inference>()
+  var known = starting_knowledge(sheet), thoughts = List<Inference>()
   loop {
-    cells = sheet.marks.keys().filter(cell => notes[cell].mark() != sheet.marks[cell])
+    cells = sheet.marks.keys().filter(cell => known[cell].mark() != sheet.marks[cell])
     chains = cells.map(cell => (cell, essentials(sheet, thoughts, cell)))
     if not chains.is_empty() { return chains.min_by(((_, chain)) => chain.size) }
-    round = think_once(edit notes)
+    round = think_once(edit known)
     if round.is_empty() { return none }
     thoughts.append(round)
   }
@@ -146,11 +146,11 @@ fn fact_after(sheet: Sheet, chain: [Inference], cell: Cell) -> Fact? {
 
   claim if result is some(fact) { is_missing(fact, sheet.marks, cell) }
 
-  var notes = starting_notes(sheet)
-  for inference in chain { infer(edit notes, inference) }
-  (written, known) = (try sheet.marks.get(cell), (try notes.get(cell)).mark())
-  if written.wave is none and known.wave is some(wave) { return :wave(wave) }
-  if written.wings is none and known.wings is some(axis) { return :wings(axis) }
+  var known = starting_knowledge(sheet)
+  for inference in chain { infer(edit known, inference) }
+  (written, found) = (try sheet.marks.get(cell), (try known.get(cell)).mark())
+  if written.wave is none and found.wave is some(wave) { return :wave(wave) }
+  if written.wings is none and found.wings is some(axis) { return :wings(axis) }
   none
 }
 

@@ -1,5 +1,5 @@
 // Reads a hint's sentences back, as a player would, and checks all that they say against the
-// answer. It knows nothing of the notes that they were made from.
+// answer. It knows nothing of the inferences that they were made from.
 import ./comb { Axis, Cell }
 import ./game { Cross }
 import ./limits { Limits }

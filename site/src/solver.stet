@@ -1,7 +1,7 @@
 // Solves a roost as a person would, by short trains of thought and with no guessing.
 import ./comb { Axis }
+import ./inferences { Inference, Knowledge, Look, allows, conclusion, infer, knowledge_from }
 import ./marks { Marks, fits }
-import ./notes { Inference, Look, Notes, allows, conclusion, infer, notes_from }
 import ./roost { Roost }
 
 // The most rounds of inference that one train of thought may take. Each round builds on the one
@@ -12,41 +12,41 @@ const looks: List<Look> = [Look.blockers]
   + Axis.all.flat_map(axis => [Look.waiter(axis, :left), :waiter(axis, :right)])
   + Axis.all.map(axis => Look.room(axis))
 
-// Makes every inference that the notes support as they stand, and returns the ones it made.
-pub fn think_once(edit notes: Notes) -> ignorable List<Inference> {
+// Makes every inference that follows from what's known so far, and returns the ones it made.
+pub fn think_once(edit known: Knowledge) -> ignorable List<Inference> {
   claim every roost: Roost {
-    if allows(old notes, roost) { allows(notes, roost) }
+    if allows(old known, roost) { allows(known, roost) }
   }
 
-  ready = ready_inferences(notes)
-  for inference in ready { infer(edit notes, inference) }
+  ready = ready_inferences(known)
+  for inference in ready { infer(edit known, inference) }
   ready
 }
 
-fn ready_inferences(notes: Notes) -> List<Inference> {
+fn ready_inferences(known: Knowledge) -> List<Inference> {
   var ready = List<Inference>()
-  for cell, note in notes {
-    if note.mark().is_complete() { continue }
+  for cell, options in known {
+    if options.mark().is_complete() { continue }
     for look in looks {
       inference = Inference { cell, look }
-      if conclusion(notes, inference) is not none { ready.push(inference) }
+      if conclusion(known, inference) is not none { ready.push(inference) }
     }
   }
 
   ready
 }
 
-fn marks_from(notes: Notes) -> Marks {
+fn marks_from(known: Knowledge) -> Marks {
   claim every roost: Roost {
-    if allows(notes, roost) { fits(roost, result) }
+    if allows(known, roost) { fits(roost, result) }
   }
 
   var marks = Marks()
-  for cell, note in notes {
-    invariant every done, mark in marks { notes.get(done) is some(it) and mark == it.mark() }
-    invariant every done, _ in notes { _rest.has(done) or marks.has(done) }
+  for cell, options in known {
+    invariant every done, mark in marks { known.get(done) is some(it) and mark == it.mark() }
+    invariant every done, _ in known { _rest.has(done) or marks.has(done) }
 
-    marks[cell] = note.mark()
+    marks[cell] = options.mark()
   }
 
   marks
@@ -58,10 +58,10 @@ fn advance(marks: Marks, depth: Int) -> Marks? {
     if fits(roost, marks) and result is some(next) { fits(roost, next) }
   }
 
-  var notes = notes_from(marks)
+  var known = knowledge_from(marks)
   for _ in 0..depth {
-    if think_once(edit notes).is_empty() { break }
-    next = marks_from(notes)
+    if think_once(edit known).is_empty() { break }
+    next = marks_from(known)
     if next != marks { return next }
   }
 

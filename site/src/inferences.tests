@@ -4,12 +4,12 @@ const first = Cell { q: 0, r: 0 }
 const second = Cell { q: 1, r: 0 }
 const third = Cell { q: 2, r: 0 }
 
-fn notes_of(sketch: Str) -> Notes { notes_from(read_sketch(sketch)) }
+fn knowledge_of(sketch: Str) -> Knowledge { knowledge_from(read_sketch(sketch)) }
 
 // The earliest and latest wave that one look leaves, or none if it shows nothing new.
 fn waves_after(sketch: Str, cell: Cell, look: Look) -> (Int, Int)? {
-  note = try conclusion(notes_of(sketch), Inference { cell, look })
-  (note.earliest, note.latest)
+  options = try conclusion(knowledge_of(sketch), Inference { cell, look })
+  (options.earliest, options.latest)
 }
 
 test "a bat leaves one wave after its last blocker" {
@@ -27,10 +27,10 @@ test "a blocker leaves before the bat that waits for it, and just before if it's
 }
 
 test "wings can't open toward a bat that stays, or that waits, or where they'd be free too soon" {
-  expect objection(notes_of("3?  3?  2?"), second, :level) == :stays_too_long(first)
-  expect objection(notes_of("..  1?  ??"), second, :level) == :stays_too_long(third)
-  expect objection(notes_of("?-  ??"), second, :level) == :deadlock(first)
-  expect objection(notes_of("1?  3?  1?"), second, :level) == :clear_too_soon
-  expect objection(notes_of("1?  3?  2?"), second, :level) is none
-  expect objection(notes_of("1?  3?  ??"), second, :level) is none
+  expect objection(knowledge_of("3?  3?  2?"), second, :level) == :stays_too_long(first)
+  expect objection(knowledge_of("..  1?  ??"), second, :level) == :stays_too_long(third)
+  expect objection(knowledge_of("?-  ??"), second, :level) == :deadlock(first)
+  expect objection(knowledge_of("1?  3?  1?"), second, :level) == :clear_too_soon
+  expect objection(knowledge_of("1?  3?  2?"), second, :level) is none
+  expect objection(knowledge_of("1?  3?  ??"), second, :level) is none
 }
