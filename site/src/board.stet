@@ -9,8 +9,8 @@ import ./explain { Explanation }
 import ./flight { Flight }
 import ./labels { describe_bat, note_text }
 import ./layout { Frame, frame_around, gaps, hexagon, place }
-import ./limits { Limits }
 import ./marks { Mark }
+import ./notes { Note }
 import ./playing
 import ./session
 
@@ -114,15 +114,15 @@ view Perch(cell: Cell) {
     if @mark.wave is some(wave) {
       <WaveBadge wave={wave} is_given={@clue.wave is not none}/>
     }
-    if session.game.sheet.limits.get(cell) is some(limits) { <NoteTag limits={limits}/> }
+    if session.game.sheet.notes.get(cell) is some(note) { <NoteTag note={note}/> }
     if session.clashes.has(cell) { <Alarm/> }
   </g>
 }
 
-view NoteTag(limits: Limits) {
+view NoteTag(note: Note) {
   <g class="note">
     <rect x="-23" y="-13" width="46" height="26" rx="3"/>
-    <text dy="0.36em">{note_text(limits)}</text>
+    <text dy="0.36em">{note_text(note)}</text>
   </g>
 }
 

@@ -2,8 +2,8 @@
 // away.
 import ./comb { Cell, Side }
 import ./game { Game, Sheet }
-import ./limits { Limits, leaves_within }
 import ./marks { Marks, fits, mark_of }
+import ./notes { leaves_within }
 import ./roost { Bat, Roost, roost_of }
 
 pub type Clash =
@@ -16,7 +16,7 @@ pub type Clash =
 pub fn clash_at(sheet: Sheet, cell: Cell) -> Clash? {
   // There are no false alarms: marks and notes that could be true of some roost never clash.
   claim every roost: Roost {
-    if fits(roost, sheet.marks) and leaves_within(roost, sheet.limits) { result is none }
+    if fits(roost, sheet.marks) and leaves_within(roost, sheet.notes) { result is none }
   }
 
   // And once a bat and its blockers are filled in, a wrong number is never missed.
@@ -111,16 +111,20 @@ fn wave_at(marks: Marks, cell: Cell) -> Int? {
   Int(try mark.wave)
 }
 
+// How soon and how late a cell is written to be clear, by a number or by a note.
+data Limits { lower: Int = 1, upper: Int? = none }
+
 // A number is both of a bat's limits, and an empty cell counts as 0.
 fn limits_at(sheet: Sheet, cell: Cell) -> Limits {
-  claim (result.lower, result.upper) == match (wave_at(sheet.marks, cell), sheet.limits.get(cell)) {
+  claim (result.lower, result.upper) == match (wave_at(sheet.marks, cell), sheet.notes.get(cell)) {
     (some(wave), _) => (wave, some(wave))
-    (none, some(noted)) => (noted.lower, noted.upper)
+    (none, some(note)) => (note.lower, note.upper)
     (none, none) => (1, none)
   }
 
-  wave = wave_at(sheet.marks, cell) else return sheet.limits.get(cell) else Limits {}
-  Limits { lower: wave, upper: wave }
+  if wave_at(sheet.marks, cell) is some(wave) { return Limits { lower: wave, upper: wave } }
+  note = sheet.notes.get(cell) else return Limits {}
+  Limits { lower: note.lower, upper: note.upper }
 }
 
 pub fn all_clashes(sheet: Sheet) -> Map<Cell, Clash> {

@@ -1,6 +1,7 @@
 import test_tabs { BrowserTab, css, open_tab }
 import ./comb { Axis }
 import ./helpers { bat, number, type_on }
+import ./notes { Note }
 import ./roost { Wave }
 import ./setter { Recipe, set_puzzle }
 import ./sketch { read_sketch }
@@ -45,7 +46,7 @@ fn noted_clash(row: Str) -> Clash? {
     wings = if cell == middle { Axis.level } else { none }
     sheet.marks[cell] = marks.Mark { wave: Wave.of(word.to_int() else 0), wings }
     if word.cut_text("..") is (lower, some(upper)) {
-      sheet.limits[cell] = Limits { lower: lower.to_int() else 1, upper: upper.to_int() }
+      sheet.notes[cell] = Note { lower: lower.to_int() else 1, upper: upper.to_int() }
     }
   }
 

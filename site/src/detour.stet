@@ -29,7 +29,7 @@ fn is_right(sheet: Sheet, answer: Roost) -> Bool {
   claim result == sheet.is_true_of(answer)
 
   fits(answer, sheet.marks)
-    and sheet.limits.all(
+    and sheet.notes.all(
       (cell, note) => answer.bats.get(cell) is some(bat) and note.allows(bat.wave)
     )
     and sheet.crosses.all(cross => answer.bats.get(cross.cell)?.wings != cross.axis)

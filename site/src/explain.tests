@@ -74,7 +74,7 @@ fn expect_true_hints(take game: Game) {
     }
 
     for sentence in told.sentences {
-      is_news = listener.is_news(sentence, game.sheet.limits)
+      is_news = listener.is_news(sentence, game.sheet.notes)
       is_true = listener.believes(sentence)
       expect (sentence, is_true, is_news) == (sentence, true, true)
     }

@@ -1,8 +1,8 @@
 // A puzzle that's being played.
 import json { Json }
 import ./comb { Axis, Cell }
-import ./limits { Bound, Limits, leaves_within }
 import ./marks { Mark, Marks, are_complete, fits, mark_of }
+import ./notes { Bound, Note, leaves_within }
 import ./puzzle { Puzzle }
 import ./roost { Roost, Wave }
 
@@ -11,18 +11,15 @@ pub data Cross { cell: Cell, axis: Axis }
 pub Cross is Json
 
 // What the player has done to a puzzle. This is what's saved, and what Undo brings back.
-pub data Sheet {
-  marks: Marks = Map(),
-  crosses: List<Cross> = [],
-  limits: Map<Cell, Limits> = Map(),
-}
+pub data Sheet { marks: Marks = Map(), crosses: List<Cross> = [], notes: Map<Cell, Note> = Map() }
 
-pub Sheet is Json
+// Saved games have always had their notes under this name.
+pub Sheet is Json { notes as "limits" }
 
 // Whether every mark, note and cross on it is right.
 pub spec fn Sheet.is_true_of(self, roost: Roost) -> Bool {
   fits(roost, @marks)
-    and leaves_within(roost, @limits)
+    and leaves_within(roost, @notes)
     and every cross in @crosses { roost.bats.get(cross.cell)?.wings != cross.axis }
 }
 
@@ -43,19 +40,19 @@ pub type Game { pub readonly puzzle: Puzzle, pub readonly sheet: Sheet }
   // Wings are never both chosen and crossed out, and a bat whose wings are given has no crosses.
   claim every cross in @sheet.crosses { is_playable(cross, @puzzle.clues, @sheet.marks) }
   // A note's upper limit is above its lower one, and no bat has both a note and a number.
-  claim every cell, limits in @sheet.limits { is_notable(limits, cell, @puzzle, @sheet.marks) }
+  claim every cell, note in @sheet.notes { is_notable(note, cell, @puzzle, @sheet.marks) }
 
 spec fn is_playable(cross: Cross, clues: Marks, marks: Marks) -> Bool {
   clue = clues.get(cross.cell) else return false
   clue.wings is none and marks.get(cross.cell)?.wings != cross.axis
 }
 
-spec fn is_notable(limits: Limits, cell: Cell, puzzle: Puzzle, marks: Marks) -> Bool {
+spec fn is_notable(note: Note, cell: Cell, puzzle: Puzzle, marks: Marks) -> Bool {
   mark = marks.get(cell) else return false
   last = puzzle.answer.wave_count()
-  mark.wave is none and match limits.upper {
-    some(upper) => 1 <= limits.lower < upper <= last
-    none => 1 < limits.lower <= last
+  mark.wave is none and match note.upper {
+    some(upper) => 1 <= note.lower < upper <= last
+    none => 1 < note.lower <= last
   }
 }
 
@@ -83,9 +80,9 @@ pub fn Game.new(take puzzle: Puzzle, saved: Sheet = Sheet {}) -> Game {
     not is_playable(cross, result.puzzle.clues, result.sheet.marks)
   }
 
-  claim every cell, limits in result.sheet.limits { saved.limits.get(cell) == limits }
-  claim every cell, limits in saved.limits {
-    result.sheet.limits.has(cell) == is_notable(limits, cell, result.puzzle, result.sheet.marks)
+  claim every cell, note in result.sheet.notes { saved.notes.get(cell) == note }
+  claim every cell, note in saved.notes {
+    result.sheet.notes.has(cell) == is_notable(note, cell, result.puzzle, result.sheet.marks)
   }
 
   var marks = Marks()
@@ -105,12 +102,12 @@ pub fn Game.new(take puzzle: Puzzle, saved: Sheet = Sheet {}) -> Game {
   })
 
   wave_count = puzzle.answer.wave_count()
-  var limits = saved.limits
-  limits.retain((cell, noted) => {
-    marks.get(cell) is some(mark) and mark.wave is none and noted.can_be_noted(wave_count)
+  var notes = saved.notes
+  notes.retain((cell, note) => {
+    marks.get(cell) is some(mark) and mark.wave is none and note.can_be_noted(wave_count)
   })
 
-  Game { puzzle, sheet: Sheet { marks, crosses, limits } }
+  Game { puzzle, sheet: Sheet { marks, crosses, notes } }
 }
 
 // The page makes its game anew from the sheet after every move, which loses nothing written.
@@ -123,11 +120,11 @@ pub proof fn comes_back_from_its_sheet(game: Game) {
   // Two Maps are equal if they agree at every key.
   blank = Game(game.puzzle).sheet
   prove every cell: Cell { blank.marks.get(cell) == game.puzzle.clues.get(cell) }
-  prove blank.marks == game.puzzle.clues and blank.crosses.is_empty() and blank.limits.is_empty()
+  prove blank.marks == game.puzzle.clues and blank.crosses.is_empty() and blank.notes.is_empty()
   again = Game(game.puzzle, saved: game.sheet).sheet
-  prove every cell: Cell { again.limits.get(cell) == game.sheet.limits.get(cell) }
+  prove every cell: Cell { again.notes.get(cell) == game.sheet.notes.get(cell) }
   prove every cell: Cell { again.marks.get(cell) == game.sheet.marks.get(cell) }
-  prove again.marks == game.sheet.marks and again.limits == game.sheet.limits
+  prove again.marks == game.sheet.marks and again.notes == game.sheet.notes
 }
 
 // A sheet with nothing wrong opens with nothing wrong.
@@ -138,7 +135,7 @@ pub proof fn stays_right(puzzle: Puzzle, saved: Sheet, opened: Sheet) {
 
   game = Game(puzzle, saved: saved)
   if saved.is_true_of(puzzle.answer) and opened == game.sheet {
-    prove opened.marks == game.sheet.marks and opened.limits == game.sheet.limits
+    prove opened.marks == game.sheet.marks and opened.notes == game.sheet.notes
     prove every cell: Cell { opened.marks.get(cell) == game.sheet.marks.get(cell) }
     prove every cell, mark in opened.marks {
       puzzle.clues.get(cell) is some(clue)
@@ -157,7 +154,7 @@ pub fn Game.mark(self, cell: Cell) -> Mark { @sheet.marks.get(cell) else Mark {}
 
 pub fn Game.clue(self, cell: Cell) -> Mark { @puzzle.clues.get(cell) else Mark {} }
 
-pub fn Game.limits(self, cell: Cell) -> Limits { @sheet.limits.get(cell) else Limits {} }
+pub fn Game.note(self, cell: Cell) -> Note { @sheet.notes.get(cell) else Note {} }
 
 fn Game.is_crossed(self, cell: Cell, axis: Axis) -> Bool {
   @sheet.crosses.has(Cross { cell, axis })
@@ -171,16 +168,16 @@ pub fn Game.play(edit self, cell: Cell, move: Move) {
   // A move changes no other bat, and it takes effect wherever there's no clue in the way.
   claim every other, mark in old @sheet.marks { other == cell or @sheet.marks.get(other) == mark }
   claim every other: Cell {
-    other == cell or @sheet.limits.get(other) == (old @sheet.limits).get(other)
+    other == cell or @sheet.notes.get(other) == (old @sheet.notes).get(other)
   }
 
   spec was = old @mark(cell)
-  spec had = old @limits(cell)
+  spec had = old @note(cell)
   claim if @puzzle.clues.get(cell) is some(clue) {
     match move {
       :set_wave(wave) => clue.wave is not none or @mark(cell).wave == wave
       :set_limit(bound, wave) => {
-        now = (@mark(cell).wave, @limits(cell))
+        now = (@mark(cell).wave, @note(cell))
         if clue.wave is not none or (wave else 0) > @puzzle.answer.wave_count() {
           now == (was.wave, had)
         } else {
@@ -208,8 +205,8 @@ pub fn Game.play(edit self, cell: Cell, move: Move) {
   // Only a limit, a number or Erase changes its note.
   claim match move {
     :set_limit(_, _) => true
-    :set_wave(some(_)) | :erase => not @sheet.limits.has(cell)
-    else => @limits(cell) == had
+    :set_wave(some(_)) | :erase => not @sheet.notes.has(cell)
+    else => @note(cell) == had
   }
 
   // It touches only the crosses that it's about, and never the puzzle.
@@ -222,15 +219,15 @@ pub fn Game.play(edit self, cell: Cell, move: Move) {
   claim identical(@puzzle, old @puzzle)
 
   clue = @puzzle.clues.get(cell) else return
-  var mark = @mark(cell), limits = @limits(cell)
+  var mark = @mark(cell), note = @note(cell)
   match move {
     :set_wave(wave) => mark.wave = wave
     :set_limit(bound, wave) => {
       if wave is some(limit) and limit > @puzzle.answer.wave_count() { return }
-      limits = limits.setting(bound, wave)
-      if limits.upper == limits.lower {
-        mark.wave = Wave(limits.lower)
-      } else if not limits.is_blank() {
+      note = note.setting(bound, wave)
+      if note.upper == note.lower {
+        mark.wave = Wave(note.lower)
+      } else if not note.is_blank() {
         mark.wave = none
       }
     }
@@ -244,33 +241,33 @@ pub fn Game.play(edit self, cell: Cell, move: Move) {
     }
     :erase => {
       mark = Mark {}
-      limits = Limits {}
+      note = Note {}
       @sheet.crosses.retain(cross => cross.cell != cell)
     }
   }
 
   mark = under(clue, mark)
   @sheet.marks[cell] = mark
-  if mark.wave is not none or limits.is_blank() {
-    @sheet.limits.swap_remove(cell)
+  if mark.wave is not none or note.is_blank() {
+    @sheet.notes.swap_remove(cell)
   } else {
-    @sheet.limits[cell] = limits
+    @sheet.notes[cell] = note
   }
 }
 
 // A bat's number and its note, once a limit has been noted or taken off.
-spec fn after_noting(bound: Bound, wave: Wave?, number: Wave?, had: Limits) -> (Wave?, Limits) {
+spec fn after_noting(bound: Bound, wave: Wave?, number: Wave?, had: Note) -> (Wave?, Note) {
   match (bound, wave) {
-    (:lower, none | some(1)) => (number, Limits { upper: had.upper })
-    (:upper, none) => (number, Limits { lower: had.lower })
+    (:lower, none | some(1)) => (number, Note { upper: had.upper })
+    (:upper, none) => (number, Note { lower: had.lower })
     (:lower, some(lower)) => match had.upper {
-      some(upper) if lower == upper => (wave, Limits {})
-      some(upper) if lower < upper => (none, Limits { lower, upper })
-      else => (none, Limits { lower })
+      some(upper) if lower == upper => (wave, Note {})
+      some(upper) if lower < upper => (none, Note { lower, upper })
+      else => (none, Note { lower })
     }
-    (:upper, some(upper)) if upper == 1 or upper == had.lower => (wave, Limits {})
-    (:upper, some(upper)) if upper > had.lower => (none, Limits { lower: had.lower, upper })
-    (:upper, some(upper)) => (none, Limits { upper })
+    (:upper, some(upper)) if upper == 1 or upper == had.lower => (wave, Note {})
+    (:upper, some(upper)) if upper > had.lower => (none, Note { lower: had.lower, upper })
+    (:upper, some(upper)) => (none, Note { upper })
   }
 }
 
@@ -279,7 +276,7 @@ fn toggle(edit crosses: List<Cross>, cross: Cross) {
 }
 
 pub fn Game.can_erase(self, cell: Cell) -> Bool {
-  @mark(cell) != @clue(cell) or @sheet.limits.has(cell) or not @crossed_axes(cell).is_empty()
+  @mark(cell) != @clue(cell) or @sheet.notes.has(cell) or not @crossed_axes(cell).is_empty()
 }
 
 pub fn Game.is_untouched(self) -> Bool { @sheet == Sheet { marks: @puzzle.clues } }

@@ -67,7 +67,7 @@ fn lesson(saved: Sheet = Sheet {}) -> Game { Game(first_roost.puzzle(), saved: s
 fn after_moves(moves: List<Move>) -> (Wave?, Int, Int?) {
   var game = lesson()
   for move in moves { game.play(noted, move) }
-  (game.mark(noted).wave, game.limits(noted).lower, game.limits(noted).upper)
+  (game.mark(noted).wave, game.note(noted).lower, game.note(noted).upper)
 }
 
 test after_moves {
@@ -103,25 +103,25 @@ test "a given number takes no note" {
 }
 
 test "a saved note is dropped unless some moves would have written it" {
-  var playable = List<Limits>()
+  var playable = List<Note>()
   for lower in 1..=4 {
     for upper in 0..=4 {
       var game = lesson()
       game.play(noted, :set_limit(:lower, Wave(lower)))
       game.play(noted, :set_limit(:upper, Wave.of(upper)))
-      playable.append(game.sheet.limits.values())
+      playable.append(game.sheet.notes.values())
     }
   }
 
   lower = each(-1, 0, 1, 2, 3, 4, 5, 100)
-  limits = Limits { lower, upper: each(none, some(0), 1, 2, 3, 4, 5, 100) }
-  opened = lesson(saved: Sheet { limits: Map.of_pairs([(noted, limits)]) })
-  expect opened.sheet.limits.get(noted) == if playable.has(limits) { limits } else { none }
+  note = Note { lower, upper: each(none, some(0), 1, 2, 3, 4, 5, 100) }
+  opened = lesson(saved: Sheet { notes: Map.of_pairs([(noted, note)]) })
+  expect opened.sheet.notes.get(noted) == if playable.has(note) { note } else { none }
 }
 
 test "a saved note is dropped from an empty cell, and from a bat with a number" {
-  limits = Map.of([free, waiting, Cell { q: 5, r: 5 }], cell => (cell, Limits { upper: 2 }))
-  expect pair(saved: Sheet { limits }).sheet.limits.keys() == [free]
+  notes = Map.of([free, waiting, Cell { q: 5, r: 5 }], cell => (cell, Note { upper: 2 }))
+  expect pair(saved: Sheet { notes }).sheet.notes.keys() == [free]
   marks = read_sketch("1/  2?")
-  expect pair(saved: Sheet { marks, limits }).sheet == Sheet { marks }
+  expect pair(saved: Sheet { marks, notes }).sheet == Sheet { marks }
 }

@@ -2,8 +2,8 @@
 import ./comb { Cell }
 import ./game { Cross, Game, Move, Sheet }
 import ./inferences { Inference, Knowledge, Time, allows, infer, knowledge_from }
-import ./limits { Bound, leaves_within }
 import ./marks { Fact, Marks, fits }
+import ./notes { Bound, leaves_within }
 import ./roost { Roost, wave_limit }
 import ./solver { think_once }
 
@@ -30,7 +30,7 @@ pub fn hint_for(game: Game) -> Hint? {
 
   // While any number, note, wings or cross is wrong, the hint is about a mistake.
   claim fits(game.puzzle.answer, game.sheet.marks) or result is some(:mistake(_, _))
-  claim leaves_within(game.puzzle.answer, game.sheet.limits) or result is some(:mistake(_, _))
+  claim leaves_within(game.puzzle.answer, game.sheet.notes) or result is some(:mistake(_, _))
   claim every cell: Cell {
     not is_wrong(game, cell, :cross) or result is some(:mistake(_, _))
   }
@@ -58,8 +58,8 @@ spec fn is_wrong(game: Game, cell: Cell, slip: Slip) -> Bool {
   answer = game.puzzle.answer
   match slip {
     :wave => game.mark(cell).wave is some(wave) and not is_true(:wave(wave), answer, cell)
-    :limit(:lower) => answer.bats.has(cell) and game.limits(cell).lower > answer.wave_at(cell)
-    :limit(:upper) => game.limits(cell).upper is some(upper) and upper < answer.wave_at(cell)
+    :limit(:lower) => answer.bats.has(cell) and game.note(cell).lower > answer.wave_at(cell)
+    :limit(:upper) => game.note(cell).upper is some(upper) and upper < answer.wave_at(cell)
     :wings => game.mark(cell).wings is some(axis) and not is_true(:wings(axis), answer, cell)
     :cross => any cross in game.sheet.crosses {
       cross.cell == cell and is_true(:wings(cross.axis), answer, cell)
@@ -70,14 +70,14 @@ spec fn is_wrong(game: Game, cell: Cell, slip: Slip) -> Bool {
 fn find_mistake(game: Game) -> (Cell, Slip)? {
   claim if result is some((cell, slip)) { is_wrong(game, cell, slip) }
   claim if result is none { fits(game.puzzle.answer, game.sheet.marks) }
-  claim if result is none { leaves_within(game.puzzle.answer, game.sheet.limits) }
+  claim if result is none { leaves_within(game.puzzle.answer, game.sheet.notes) }
   claim every cell: Cell { result is not none or not is_wrong(game, cell, :cross) }
 
   for cell, bat in game.puzzle.answer.bats {
-    (mark, limits) = (game.mark(cell), game.limits(cell))
+    (mark, note) = (game.mark(cell), game.note(cell))
     if mark.wave is some(wave) and wave != bat.wave { return (cell, :wave) }
-    if limits.lower > bat.wave { return (cell, :limit(:lower)) }
-    if limits.upper is some(upper) and upper < bat.wave { return (cell, :limit(:upper)) }
+    if note.lower > bat.wave { return (cell, :limit(:lower)) }
+    if note.upper is some(upper) and upper < bat.wave { return (cell, :limit(:upper)) }
     if mark.wings is some(wings) and wings != bat.wings { return (cell, :wings) }
     if game.sheet.crosses.has(Cross { cell, axis: bat.wings }) { return (cell, :cross) }
   }
@@ -92,9 +92,9 @@ pub fn starting_knowledge(sheet: Sheet) -> Knowledge {
   }
 
   var known = knowledge_from(sheet.marks)
-  for cell, limits in sheet.limits {
-    known[cell].earliest = Time(limits.lower)
-    known[cell].latest = Time(limits.upper else wave_limit)
+  for cell, note in sheet.notes {
+    known[cell].earliest = Time(note.lower)
+    known[cell].latest = Time(note.upper else wave_limit)
   }
 
   for cross in sheet.crosses { known[cross.cell].axes.retain(axis => axis != cross.axis) }

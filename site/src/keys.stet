@@ -6,7 +6,7 @@ import ./coach
 import ./comb { Axis }
 import ./history
 import ./labels { bound_title }
-import ./limits { Bound }
+import ./notes { Bound }
 import ./playing
 import ./roost { Wave }
 import ./session

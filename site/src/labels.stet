@@ -1,7 +1,7 @@
 // What things are called on the page.
 import ./comb { Axis, Cell }
 import ./game { Game }
-import ./limits { Bound, Limits }
+import ./notes { Bound, Note }
 
 pub table axis_title(axis: Axis) -> Str {
   :level   => "Level"
@@ -15,21 +15,21 @@ pub table bound_title(bound: Bound) -> Str {
 }
 
 // A note as it's written on its bat.
-pub fn note_text(limits: Limits) -> Text {
-  upper = limits.upper else return "{limits.lower}+"
-  if limits.lower == 1 { "≤{upper}" } else { "{limits.lower}–{upper}" }
+pub fn note_text(note: Note) -> Text {
+  upper = note.upper else return "{note.lower}+"
+  if note.lower == 1 { "≤{upper}" } else { "{note.lower}–{upper}" }
 }
 
-fn describe_note(limits: Limits) -> Text {
-  if limits.is_blank() { return "no wave" }
-  upper = limits.upper else return "wave {limits.lower} or later"
-  if limits.lower == 1 { "by wave {upper}" } else { "waves {limits.lower} to {upper}" }
+fn describe_note(note: Note) -> Text {
+  if note.is_blank() { return "no wave" }
+  upper = note.upper else return "wave {note.lower} or later"
+  if note.lower == 1 { "by wave {upper}" } else { "waves {note.lower} to {upper}" }
 }
 
 // What a screen reader says of a bat.
 pub fn describe_bat(game: Game, cell: Cell) -> Text {
   (mark, clue) = (game.mark(cell), game.clue(cell))
-  wave = if mark.wave is some(number) { "wave {number}" } else { describe_note(game.limits(cell)) }
+  wave = if mark.wave is some(number) { "wave {number}" } else { describe_note(game.note(cell)) }
   wings = if mark.wings is some(axis) { "wings {axis.name}" } else { "wings folded" }
   facts: List<Text> = [
     wave + given_if(clue.wave is not none),

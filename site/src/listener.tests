@@ -2,7 +2,7 @@
 // answer. It knows nothing of the inferences that they were made from.
 import ./comb { Axis, Cell }
 import ./game { Cross }
-import ./limits { Limits }
+import ./notes { Note }
 import ./roost { Bat }
 import ./slow_model { blocks }
 
@@ -31,7 +31,7 @@ pub fn Listener.believes(edit self, sentence: Str) -> Bool {
 }
 
 // Whether the sentence ends in something that the crosses and these notes don't already say.
-pub fn Listener.is_news(self, sentence: Str, noted: Map<Cell, Limits>) -> Bool {
+pub fn Listener.is_news(self, sentence: Str, notes: Map<Cell, Note>) -> Bool {
   plain = sentence.replace("’s", "").replace(". So ", ", so ").replace(".", "").replace(":", "")
   if plain.words().list() is [bat, "wings", "can’t", "be", name, ..] {
     return not @ruled_out.any(cross => cross.cell == @cell_of(bat) and cross.axis.name == name)
@@ -41,7 +41,7 @@ pub fn Listener.is_news(self, sentence: Str, noted: Map<Cell, Limits>) -> Bool {
   words = outcome.words().list()
   [bat, "leaves", ..] = words else return true
   subject = if bat == "it" { reason.words().list().first_where(it => it.size == 1) } else { bat }
-  had = noted.get(@cell_of(subject else return false)) else return true
+  had = notes.get(@cell_of(subject else return false)) else return true
   (first, last) = waves_of(words[2..]) else return false
   first > had.lower or last < (had.upper else Int.max_value())
 }

@@ -4,14 +4,14 @@ import ./bat { Bat }
 import ./comb { Axis }
 import ./labels { axis_title, bound_title }
 import ./layout { hexagon }
-import ./limits { Bound }
 import ./marks { Mark }
+import ./notes { Bound }
 import ./playing
 import ./roost { Wave }
 import ./session
 
 live mark = session.game.mark(playing.selected)
-live limits = session.game.limits(playing.selected)
+live note = session.game.note(playing.selected)
 live clue = session.game.clue(playing.selected)
 
 pub view Pad() {
@@ -47,7 +47,7 @@ view BoundButton(bound: Bound) {
 view WaveButton(wave: Wave) {
   <button
     class="wave"
-    class.dimmed={not @limits.allows(wave)}
+    class.dimmed={not @note.allows(wave)}
     data-wave={wave}
     aria-label="Wave {wave}"
     aria-pressed={@mark.wave == wave}

@@ -2,7 +2,7 @@
 import ./comb { Axis, Cell }
 import ./game { Move }
 import ./history
-import ./limits { Bound }
+import ./notes { Bound }
 import ./roost { Wave }
 import ./saving
 import ./session
@@ -38,7 +38,7 @@ pub fn play(move: Move) {
 // Choosing what a bat already shows takes it off again.
 pub fn toggle_wave(wave: Wave) {
   if @noting.take() is some(bound) {
-    is_noted = session.game.limits(@selected).limit(bound) == wave
+    is_noted = session.game.note(@selected).limit(bound) == wave
     play(:set_limit(bound, if is_noted { none } else { wave }))
   } else {
     play(:set_wave(if session.game.mark(@selected).wave == wave { none } else { wave }))

@@ -59,7 +59,7 @@ pub fn Progress.play(edit self, slug: Str, puzzle: Puzzle, cell: Cell, move: Mov
   }
 
   claim every other: Cell {
-    other == cell or result.after.limits.get(other) == result.before.limits.get(other)
+    other == cell or result.after.notes.get(other) == result.before.notes.get(other)
   }
 
   claim if was.is_solved() { identical(self, old self) }
@@ -73,7 +73,7 @@ pub fn Progress.play(edit self, slug: Str, puzzle: Puzzle, cell: Cell, move: Mov
     // Sheets that are equal may list their bats in different orders, so this takes them apart.
     spec kept = @game(slug, puzzle).sheet
     prove kept == game.sheet
-    prove game.sheet.marks == kept.marks and game.sheet.limits == kept.limits
+    prove game.sheet.marks == kept.marks and game.sheet.notes == kept.notes
   }
 
   Step { before, after: game.sheet }
