@@ -5,30 +5,30 @@ import ./puzzle { Puzzle }
 import ./setter { Recipe, set_puzzle }
 import ./sketch { read_sketch }
 
-pub table Level | title: Str | blurb: Str                         | recipe: Recipe {
-  nook          | "Nook"     | "Small, and one step at a time"    | Recipe { radius: 2, last_wave: 5, depth: 1 }
-  bough         | "Bough"    | "Larger, with some thinking ahead" | Recipe { radius: 3, last_wave: 7, depth: 2 }
-  canopy        | "Canopy"   | "About fifty bats in long chains"  | Recipe { radius: 4, last_wave: 9, depth: 3 }
+pub table RoostSize | title: Str | blurb: Str                         | recipe: Recipe {
+  nook              | "Nook"     | "Small, and one step at a time"    | Recipe { radius: 2, last_wave: 5, depth: 1 }
+  bough             | "Bough"    | "Larger, with some thinking ahead" | Recipe { radius: 3, last_wave: 7, depth: 2 }
+  canopy            | "Canopy"   | "About fifty bats in long chains"  | Recipe { radius: 4, last_wave: 9, depth: 3 }
 }
 
-pub const roosts_per_level = 24
+pub const roosts_per_size = 24
 
-pub type Number = Int where 1 <= it <= roosts_per_level
+pub type Number = Int where 1 <= it <= roosts_per_size
 
-pub type RoostId = lesson(Lesson) | numbered(Level, Number) | nightly(Date)
+pub type RoostId = lesson(Lesson) | numbered(RoostSize, Number) | nightly(Date)
 
 pub const first_roost = RoostId.lesson(:counting)
 
 pub fn lesson_roosts() -> List<RoostId> { Lesson.all.map(lesson => RoostId.lesson(lesson)) }
 
-pub fn roosts_of(level: Level) -> List<RoostId> {
-  List.filled_by(roosts_per_level, i => RoostId.numbered(level, Number(i + 1)))
+pub fn roosts_of(size: RoostSize) -> List<RoostId> {
+  List.filled_by(roosts_per_size, i => RoostId.numbered(size, Number(i + 1)))
 }
 
 fn numbered_roosts() -> List<RoostId> {
   claim every id: RoostId { result.has(id) == (id is :numbered(_, _)) }
 
-  Level.all.flat_map(level => roosts_of(level))
+  RoostSize.all.flat_map(size => roosts_of(size))
 }
 
 // Every roost but the nightly ones, from the easiest to the hardest.
@@ -38,7 +38,7 @@ pub fn course() -> List<RoostId> { lesson_roosts() + numbered_roosts() }
 pub fn RoostId.slug(self) -> Text {
   match self {
     :lesson(lesson) => "lesson-{Int(lesson) + 1}"
-    :numbered(level, number) => "{level.name}-{number}"
+    :numbered(size, number) => "{size.name}-{number}"
     :nightly(date) => "night-{date}"
   }
 }
@@ -58,7 +58,7 @@ pub fn find_roost(slug: Str) -> RoostId? {
 pub fn RoostId.title(self) -> Text {
   match self {
     :lesson(lesson) => "Lesson {Int(lesson) + 1}: {lesson.title}"
-    :numbered(level, number) => "{level.title} {number}"
+    :numbered(size, number) => "{size.title} {number}"
     :nightly(date) => "Night of {date_title(date)}"
   }
 }
@@ -76,7 +76,7 @@ pub fn RoostId.puzzle(self) -> Puzzle {
     :lesson(lesson) => {
       Puzzle.of(read_sketch(lessons.sketch(lesson))) else panic("a lesson can't be solved")
     }
-    :numbered(level, number) => set_puzzle(level.recipe, 100 * Int(level) + number)
+    :numbered(size, number) => set_puzzle(size.recipe, 100 * Int(size) + number)
     :nightly(date) => nightly_puzzle(date)
   }
 }
@@ -86,7 +86,7 @@ fn nightly_puzzle(date: Date) -> Puzzle {
   claim never panics
   claim terminates
 
-  set_puzzle(Level.bough.recipe, 1_000_000 + date.day_number())
+  set_puzzle(RoostSize.bough.recipe, 1_000_000 + date.day_number())
 }
 
 // The roost to offer once this one is solved.
@@ -97,7 +97,7 @@ pub fn next_roost(after: RoostId, solved: Set<Text>) -> RoostId? {
 
   // Nobody is sent back to the lessons while there's a numbered roost to solve.
   claim if after is not :lesson(_) and result is some(:lesson(_)) {
-    every level: Level, number: Number { solved.has(RoostId.numbered(level, number).slug()) }
+    every size: RoostSize, number: Number { solved.has(RoostId.numbered(size, number).slug()) }
   }
 
   // Whoever has solved a numbered or a nightly roost is past the lessons, so those come last.

@@ -7,12 +7,12 @@ import ./history
 import ./playing
 import ./session
 
-data Advice { hint: Hint, words: Explanation, is_explained: Bool = false }
+data OpenHint { hint: Hint, words: Explanation, is_explained: Bool = false }
 
-var advice: Advice? = none
+var open_hint: OpenHint? = none
 
-pub live words = @advice?.words
-pub live is_open = @advice is not none
+pub live words = @open_hint?.words
+pub live is_open = @open_hint is not none
 
 // A hint is about the roost as it stood.
 task close_after_a_move {
@@ -25,21 +25,21 @@ task close_after_a_move {
 pub fn close() {
   has_focus = Window.find(".hint, .hint *", "class").any(((_, is_focused)) => is_focused)
   if has_focus and not session.is_solved { focus_bat(playing.selected) }
-  @advice = none
+  @open_hint = none
 }
 
 // Each call gives away a little more.
 pub fn tell_more() {
-  given = @advice else return open()
+  given = @open_hint else return open()
   if given.is_explained { return follow(given.hint) }
   reasons = explain(given.hint, session.game.sheet)
-  @advice = Advice { hint: given.hint, words: reasons, is_explained: true }
+  @open_hint = OpenHint { hint: given.hint, words: reasons, is_explained: true }
 }
 
 fn open() {
   hint = hint_for(session.game) else panic("an unsolved roost has no hint")
   playing.select(hint.cell())
-  @advice = Advice { hint, words: nudge(hint) }
+  @open_hint = OpenHint { hint, words: nudge(hint) }
 }
 
 fn follow(hint: Hint) {
@@ -69,7 +69,7 @@ table offer(is_explained: Bool, is_mistake: Bool) -> Str {
 }
 
 pub view HintCard() {
-  given = @advice else return
+  given = @open_hint else return
   is_mistake = given.hint is :mistake(_, _)
 
   // With a tabindex, a click on its words keeps the focus in it.

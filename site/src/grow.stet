@@ -3,7 +3,7 @@ import random { Rng }
 import ./comb { Axis, Cell }
 import ./roost { Roost, Wave }
 
-data Perch { cell: Cell, wings: Axis }
+data Placement { cell: Cell, wings: Axis }
 
 // Hangs bats one at a time until there's no room for another that would leave by the last wave.
 pub fn grow_roost(cells: [Cell], last_wave: Wave, edit rng: Rng) -> Roost {
@@ -11,32 +11,32 @@ pub fn grow_roost(cells: [Cell], last_wave: Wave, edit rng: Rng) -> Roost {
   claim cells.is_empty() or not result.bats.is_empty()
 
   var roost = Roost(), vacant = Set.of(cells)
-  while best_perch(roost, vacant, last_wave, edit rng) is some(perch) {
+  while best_placement(roost, vacant, last_wave, edit rng) is some(placement) {
     invariant every cell in vacant { roost.has_room_at(cell) }
     invariant every _, bat in roost.bats { bat.wave <= last_wave }
     invariant cells.is_empty() or not vacant.is_empty() or not roost.bats.is_empty()
     decreases vacant.size
 
-    if not roost.hang(perch.cell, perch.wings) { panic("a vacant cell had no room") }
-    vacant.swap_remove(perch.cell)
+    if not roost.hang(placement.cell, placement.wings) { panic("a vacant cell had no room") }
+    vacant.swap_remove(placement.cell)
 
     // A cell that's empty when wings are aimed at it has to stay empty, or the bat would be late.
-    vacant.swap_remove(perch.cell.left(perch.wings))
-    vacant.swap_remove(perch.cell.right(perch.wings))
+    vacant.swap_remove(placement.cell.left(placement.wings))
+    vacant.swap_remove(placement.cell.right(placement.wings))
   }
 
   roost
 }
 
-fn best_perch(roost: Roost, vacant: Set<Cell>, last_wave: Int, edit rng: Rng) -> Perch? {
-  claim if result is some(perch) {
-    vacant.has(perch.cell) and roost.wave_along(perch.cell, perch.wings) <= last_wave
+fn best_placement(roost: Roost, vacant: Set<Cell>, last_wave: Int, edit rng: Rng) -> Placement? {
+  claim if result is some(placement) {
+    vacant.has(placement.cell) and roost.wave_along(placement.cell, placement.wings) <= last_wave
   }
 
   // It gives up only when no bat could be hung anywhere.
   claim result is not none or every cell in vacant { is_too_late(roost, cell, last_wave) }
 
-  var best: Perch? = none, best_appeal = Int.min_value()
+  var best: Placement? = none, best_appeal = Int.min_value()
   for cell in vacant {
     invariant best is not none or best_appeal == Int.min_value()
     invariant best is not none
@@ -50,10 +50,10 @@ fn best_perch(roost: Roost, vacant: Set<Cell>, last_wave: Int, edit rng: Rng) ->
       invariant best is not none or before is none
 
       if roost.wave_along(cell, wings) > last_wave { continue }
-      perch = Perch { cell, wings }
-      chance_appeal = appeal(perch, roost, vacant) + rng.below(10)
+      placement = Placement { cell, wings }
+      chance_appeal = appeal(placement, roost, vacant) + rng.below(10)
       if chance_appeal > best_appeal {
-        best = perch
+        best = placement
         best_appeal = chance_appeal
       }
     }
@@ -66,9 +66,9 @@ spec fn is_too_late(roost: Roost, cell: Cell, last_wave: Int) -> Bool {
   every wings: Axis { roost.wave_along(cell, wings) > last_wave }
 }
 
-// The best perch leaves no gaps, and waits for another bat, which makes for long chains.
-fn appeal(perch: Perch, roost: Roost, vacant: Set<Cell>) -> Int {
-  gaps = perch.cell.span(perch.wings).count(cell => vacant.has(cell))
-  is_blocked = roost.wave_along(perch.cell, perch.wings) > 1
+// The best placement leaves no gaps, and waits for another bat, which makes for long chains.
+fn appeal(placement: Placement, roost: Roost, vacant: Set<Cell>) -> Int {
+  gaps = placement.cell.span(placement.wings).count(cell => vacant.has(cell))
+  is_blocked = roost.wave_along(placement.cell, placement.wings) > 1
   (if is_blocked { 6 } else { 0 }) - 16 * gaps
 }

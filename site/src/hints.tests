@@ -1,5 +1,5 @@
 import random
-import ./catalog { Level, RoostId, course, lesson_roosts, roosts_of }
+import ./catalog { RoostId, RoostSize, course, lesson_roosts, roosts_of }
 import ./comb { Axis, cells_within }
 import ./grow { grow_roost }
 import ./helpers { free, pair, waiting }
@@ -65,7 +65,7 @@ test "there's a hint whichever right facts the player has found" (seed: u32) {
 }
 
 test "there's a hint where the player's own facts make the next one take longer to find" {
-  var game = Game(set_puzzle(Level.canopy.recipe, 1343))
+  var game = Game(set_puzzle(RoostSize.canopy.recipe, 1343))
   for cell, bat in copy game.puzzle.answer.bats {
     if (cell.q, cell.r) is not ((-1, 2) | (-1, 3)) { game.play(cell, :set_wave(bat.wave)) }
     if (cell.q, cell.r) is not ((-1, 2) | (0, 2)) { game.play(cell, :set_wings(bat.wings)) }

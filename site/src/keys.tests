@@ -1,5 +1,5 @@
 import test_tabs { css, open_tab }
-import ./catalog { Level, RoostId }
+import ./catalog { RoostId, RoostSize }
 import ./helpers { bat, drawn }
 
 with test_tabs
@@ -47,7 +47,7 @@ test "keys don't reach the roost behind a dialog" {
 
 test "every wave that any roost can have has a key, and a button on the pad" {
   set_time_limit(120s)
-  most_waves = Level.all.map(level => level.recipe.last_wave).max() else panic("there's no level")
+  most_waves = RoostSize.all.map(size => size.recipe.last_wave).max() else panic("there's no size")
   clues = RoostId.numbered(:canopy, 1).puzzle().clues
   cell = clues.keys().first_where(it => clues[it].wave is none) else panic("every wave is given")
   tab = open_tab("/?roost=canopy-1")

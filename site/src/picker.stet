@@ -2,7 +2,7 @@
 import icons { Icon }
 import time { Date }
 import ./address { link_to }
-import ./catalog { Level, RoostId, date_title, lesson_roosts, roosts_of }
+import ./catalog { RoostId, RoostSize, date_title, lesson_roosts, roosts_of }
 import ./modal { Modal }
 import ./saving
 import ./session
@@ -27,8 +27,8 @@ pub view Picker(on.close) {
       if not @unfinished.is_empty() {
         <UnfinishedNights nights={@unfinished} on.pick={on.close()}/>
       }
-      for level in Level.all {
-        <Shelf title={level.title} blurb={level.blurb} ids={roosts_of(level)} on.pick={on.close()}/>
+      for size in RoostSize.all {
+        <Shelf title={size.title} blurb={size.blurb} ids={roosts_of(size)} on.pick={on.close()}/>
       }
     </div>
   </Modal>
