@@ -2,7 +2,6 @@
 import icons { Icon }
 import widgets/toasts
 import ./board { Board }
-import ./dragging
 import ./dusk
 import ./help { Help }
 import ./keys
@@ -16,11 +15,7 @@ view Page() {
   var is_reading_help = false
 
   <title>"{session.id.title()} · Room to Spread Their Wings"</title>
-  <div
-    class="page"
-    on.keydown={keys.press(event)}
-    on.pointerdown={dragging.cancel_if_pinching(event)}
-  >
+  <div class="page" on.keydown={keys.press(event)}>
     <Sky nightfall={F64(dusk.wave) / F64(session.wave_count)} bat_count={dusk.flown_count}/>
     <header>
       <h1>"Room to Spread Their Wings"</h1>

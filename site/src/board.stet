@@ -91,6 +91,7 @@ view Perch(cell: Cell) {
   live mark = Mark { ..@written, wings: dragging.preview(cell) else @written.wings }
   live is_selected = cell == playing.selected
 
+  // With a handler for moves, even an empty one, the bat keeps the pointer that pressed it.
   <g
     class="perch"
     id="bat_{cell.q}_{cell.r}"
@@ -104,9 +105,7 @@ view Perch(cell: Cell) {
     on.click={playing.select(cell)}
     on.keydown.enter={playing.select(cell)}
     on.pointerdown={dragging.begin(cell, event)}
-    on.pointermove={dragging.follow(event)}
-    on.pointerup={dragging.end(event)}
-    on.pointercancel={dragging.cancel()}
+    on.pointermove={}
   >
     <path class="target" d={hexagon}/>
     for axis in session.game.crossed_axes(cell) key axis { <CrossedOut axis={axis}/> }

@@ -1,5 +1,5 @@
 import test_tabs { BrowserTab, css, open_tab }
-import ./helpers { bat, drawn }
+import ./helpers { bat, click_all, drawn, press_all }
 
 with test_tabs
 
@@ -57,6 +57,44 @@ test "a drag stays with its own bat if the selection moves meanwhile" {
   tab.press("right")
   tab.pointer_up()
   expect drawn(tab, 1, 0) == "1-" and drawn(tab, 2, 0) == "1?"
+}
+
+test "a drag writes nothing once its tab has been left, or its roost" {
+  tab = open_tab("/?roost=lesson-4")
+  click_all(tab, ["Roosts", "Lesson 2: Find the wings"])
+  begin_drag(tab, 86.6, 0.0, 60.0, 0.0)
+  expect drawn(tab, 1, 0) == "1-"
+  if each(true, false) {
+    tab.hide()
+    tab.show()
+  } else {
+    tab.back()
+  }
+
+  expect drawn(tab, 1, 0).ends_with("?")
+  tab.pointer_up()
+  expect tab.is_disabled("Start over")
+}
+
+test "a drag is dropped if its roost is solved meanwhile" {
+  tab = open_tab("/?roost=lesson-2")
+  for _ in 0..8 { press_all(tab, "h h h") }
+  begin_drag(tab, 86.6, 0.0, 60.0, 0.0)
+  press_all(tab, "h h h")
+  tab.focus("Start over")
+  tab.press("enter")
+  expect drawn(tab, 1, 0) == "1?"
+  tab.pointer_up()
+  expect tab.is_disabled("Start over")
+}
+
+test "a drag is dropped if the browser takes its finger" {
+  tab = open_tab("/?roost=lesson-2")
+  tab.finger_down(css(".board"), 173.2, 0.0)
+  tab.finger_move(css(".board"), 200.0, 0.0)
+  expect drawn(tab, 2, 0) == "1-"
+  tab.cancel_touch()
+  expect drawn(tab, 2, 0) == "1?" and tab.is_disabled("Undo")
 }
 
 test "a finger drags too" {
