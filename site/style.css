@@ -1,4 +1,5 @@
 @import "stet/look";
+@import "./windows.css";
 
 @palette { color: #f5b556; gray: neutral }
 

@@ -5,5 +5,3 @@ figcaption { color: var(--foreground); font-size: 0.92rem; }
 svg { border-radius: 14px; background: linear-gradient(#43286b, #8d3f78 60%, #dd6a68); }
 .hollow { fill: var(--ink); }
 details p { margin-bottom: 8px; }
-
-@media (max-width: 560px) { figure { grid-template-columns: 1fr; gap: 8px; } }

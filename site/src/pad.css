@@ -40,14 +40,6 @@ button:disabled[aria-pressed="true"] { opacity: 0.8; }
 .cell { fill: var(--ink); stroke: #8a5a3f; stroke-width: 3; }
 .rule-out { min-height: 30px; padding: 0; gap: 4px; border-radius: 3px 3px 12px 12px; font-size: 0.78rem; font-weight: 400; }
 
-@media (max-width: 820px), (max-height: 560px) {
-  .pad { gap: 8px; }
-  legend { margin-bottom: 3px; font-size: 0.78rem; }
-  .timing { gap: 3px; }
-  .choose { flex-direction: row; gap: 4px; padding: 3px 2px; font-size: 0.82rem; }
-  .choose svg { width: 38px; height: 38px; }
-}
-
 /* The theme's colors have to win over each of the tints above, with the pointer on the button or not. */
 @media (forced-colors: active) {
   button[aria-pressed="true"] {

@@ -44,8 +44,6 @@ a[aria-current] { text-decoration: underline 2px; text-underline-offset: 3px; }
   clip-path: polygon(12px 0, calc(100% - 12px) 0, 100% 50%, calc(100% - 12px) 100%, 12px 100%, 0 50%);
 }
 
-@media (max-width: 560px) { .shelves { grid-template-columns: 1fr; } }
-
 /* Forced colors leave out the hexagons. A box is empty, has a band or is full in just the same way. */
 @media (forced-colors: active) {
   a::before { display: none; }

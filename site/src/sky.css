@@ -50,4 +50,3 @@
 @keyframes beat { to { scale: 0.75 0.45; } }
 
 @media (prefers-reduced-motion: reduce) { .orbit, .distant-bat { animation: none; } }
-@media (max-width: 820px) and (orientation: portrait), (max-width: 566px) { .moon { top: 30px; right: -3vw; bottom: auto; width: 36vw; } }
