@@ -1,10 +1,11 @@
 // Finds marks and notes that break the rule. This goes only by what's written, so it gives nothing
 // away.
 import ./comb { Cell, Side }
-import ./game { Game, Sheet }
+import ./game { Game }
 import ./marks { Marks, fits, mark_of }
 import ./notes { leaves_within }
 import ./roost { Bat, Roost, roost_of }
+import ./sheet { Sheet }
 
 pub type Clash =
   | standoff(other: Cell)

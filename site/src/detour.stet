@@ -1,8 +1,8 @@
 // The way back to before the player went wrong.
 import ./comb { Cell }
-import ./game { Sheet }
 import ./marks { fits }
 import ./roost { Roost }
+import ./sheet { Sheet }
 
 // The moves since the roost last had nothing wrong. The first was made on `start`, at `cell`.
 pub data Detour { start: Sheet, cell: Cell, move_count: Int }

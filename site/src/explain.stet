@@ -1,11 +1,11 @@
 // Puts a hint into words. The bats that it mentions get letters, and the one it's about is A.
 import ./comb { Axis, Cell }
-import ./game { Cross, Sheet }
 import ./hints { Deduction, Hint, Slip, starting_knowledge }
 import ./inferences {
   Inference, Knowledge, Options, allows, allows_bat, conclusion, earliest, latest, objection,
 }
 import ./roost { Roost, wave_limit }
+import ./sheet { Cross, Sheet }
 
 // `crosses` are the axes that the sentences rule out, for the board to show.
 pub data Explanation { sentences: List<Text> = [], lettered: List<Cell>, crosses: List<Cross> = [] }

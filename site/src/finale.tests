@@ -1,10 +1,10 @@
 import json
 import test_tabs { css, open_blank_tab, open_tab }
 import ./catalog { course }
-import ./game { Sheet }
 import ./helpers { roost_named, write_answer }
 import ./marks { mark_of }
 import ./progress { Progress }
+import ./sheet { Sheet }
 
 with test_tabs
 

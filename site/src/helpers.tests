@@ -2,9 +2,10 @@
 import test_tabs { BrowserTab, css }
 import ./catalog { RoostId, find_roost }
 import ./comb { Cell }
-import ./game { Game, Sheet }
+import ./game { Game }
 import ./labels { axis_title }
 import ./puzzle { Puzzle }
+import ./sheet { Sheet }
 import ./sketch { read_sketch }
 
 pub fn roost_named(slug: Str) -> RoostId {

@@ -1,10 +1,11 @@
 // Finds the easiest thing that the player could work out next.
 import ./comb { Cell }
-import ./game { Cross, Game, Move, Sheet }
+import ./game { Game, Move }
 import ./inferences { Inference, Knowledge, Time, allows, infer, knowledge_from }
 import ./marks { Fact, Marks, fits }
 import ./notes { Bound, leaves_within }
 import ./roost { Roost, wave_limit }
+import ./sheet { Cross, Sheet }
 import ./solver { think_once }
 
 // A fact about one bat, and the inferences that lead to it from what's written. There are none if

@@ -2,10 +2,10 @@
 import extra/undo { History }
 import ./comb { Cell }
 import ./detour { Position }
-import ./game { Sheet }
 import ./progress { Step }
 import ./saving
 import ./session
+import ./sheet { Sheet }
 
 var steps = History<Position>.new()
 

@@ -1,9 +1,9 @@
 // Reads a hint's sentences back, as a player would, and checks all that they say against the
 // answer. It knows nothing of the inferences that they were made from.
 import ./comb { Axis, Cell }
-import ./game { Cross }
 import ./notes { Note }
 import ./roost { Bat }
+import ./sheet { Cross }
 import ./slow_model { blocks }
 
 // `ruled_out` has the wings that the player or the sentences so far have said can't be.

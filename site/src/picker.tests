@@ -1,8 +1,8 @@
 import json
 import test_tabs { BrowserTab, css, open_blank_tab, open_tab, wait }
-import ./game { Sheet }
 import ./helpers { bat, drawn, first_lesson, is_picked, number, write_a_mark, write_answer }
 import ./progress { Progress }
+import ./sheet { Sheet }
 
 with test_tabs
 

@@ -3,8 +3,9 @@ import json { Json }
 import time { Date }
 import ./catalog { RoostId, find_night }
 import ./comb { Cell }
-import ./game { Game, Move, Sheet, comes_back_from_its_sheet, stays_right }
+import ./game { Game, Move, comes_back_from_its_sheet, stays_right }
 import ./puzzle { Puzzle }
+import ./sheet { Sheet }
 
 // Both of these go by a roost's slug. One that has been solved stays so if it's played again.
 pub data Progress { sheets: Map<Text, Sheet> = Map(), solved: Set<Text> = Set() }
