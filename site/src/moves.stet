@@ -63,43 +63,72 @@ pub fn Game.play(edit self, cell: Cell, move: Move) {
   claim identical(@puzzle, old @puzzle)
 
   clue = @puzzle.clues.get(cell) else return
-  var mark = @mark(cell), note = @note(cell)
   match move {
-    :set_wave(wave) => mark.wave = wave
+    :set_wave(wave) => if clue.wave is none { set_wave(edit @sheet, cell, wave) }
     :set_limit(bound, wave) => {
-      if wave is some(limit) and limit > @puzzle.answer.wave_count() { return }
-      note = note.setting(bound, wave)
-      if note.upper == note.lower {
-        mark.wave = Wave(note.lower)
-      } else if not note.is_blank() {
-        mark.wave = none
-      }
+      is_on_pad = wave is not some(limit) or limit <= @puzzle.answer.wave_count()
+      if clue.wave is none and is_on_pad { set_limit(edit @sheet, cell, bound, wave) }
     }
-    :set_wings(wings) => {
-      mark.wings = wings
-      @sheet.crosses.retain(cross => cross.cell != cell or cross.axis != wings)
-    }
-    :toggle_cross(axis) => {
-      if clue.wings is none { toggle(edit @sheet.crosses, Cross { cell, axis }) }
-      if mark.wings == axis { mark.wings = none }
-    }
-    :erase => {
-      mark = Mark {}
-      note = Note {}
-      @sheet.crosses.retain(cross => cross.cell != cell)
-    }
-  }
-
-  mark = under(clue, mark)
-  @sheet.marks[cell] = mark
-  if mark.wave is not none or note.is_blank() {
-    @sheet.notes.swap_remove(cell)
-  } else {
-    @sheet.notes[cell] = note
+    :set_wings(wings) => if clue.wings is none { set_wings(edit @sheet, cell, wings) }
+    :toggle_cross(axis) => if clue.wings is none { toggle_cross(edit @sheet, cell, axis) }
+    :erase => erase(edit @sheet, cell, clue)
   }
 }
 
-// A bat's number and its note, once a limit has been noted or taken off.
+// A number takes the place of a note.
+fn set_wave(edit sheet: Sheet, cell: Cell, wave: Wave?) {
+  sheet.marks[cell].wave = wave
+  if wave is not none { sheet.notes.swap_remove(cell) }
+}
+
+// Notes a limit, or takes it off. If it crosses the other limit, the other goes.
+fn set_limit(edit sheet: Sheet, cell: Cell, bound: Bound, wave: Wave?) {
+  var note = sheet.notes.get(cell) else Note {}
+  match bound {
+    :lower => note.lower = wave else 1
+    :upper => note.upper = wave
+  }
+
+  if note.upper is some(upper) and upper < note.lower {
+    note = if bound == :lower { Note { lower: note.lower } } else { Note { upper } }
+  }
+
+  // Limits that meet are a number. Any other note takes the place of a number, unless it's blank.
+  if note.upper == note.lower {
+    set_wave(edit sheet, cell, Wave(note.lower))
+  } else if note.is_blank() {
+    sheet.notes.swap_remove(cell)
+  } else {
+    sheet.marks[cell].wave = none
+    sheet.notes[cell] = note
+  }
+}
+
+// Choosing wings takes off their cross.
+fn set_wings(edit sheet: Sheet, cell: Cell, wings: Axis?) {
+  sheet.marks[cell].wings = wings
+  sheet.crosses.retain(cross => cross.cell != cell or cross.axis != wings)
+}
+
+// Ruling out the wings that a bat has folds them.
+fn toggle_cross(edit sheet: Sheet, cell: Cell, axis: Axis) {
+  cross = Cross { cell, axis }
+  if sheet.crosses.has(cross) {
+    sheet.crosses.retain(other => other != cross)
+  } else {
+    sheet.crosses.push(cross)
+    if sheet.marks[cell].wings == axis { sheet.marks[cell].wings = none }
+  }
+}
+
+fn erase(edit sheet: Sheet, cell: Cell, clue: Mark) {
+  sheet.marks[cell] = clue
+  sheet.notes.swap_remove(cell)
+  sheet.crosses.retain(cross => cross.cell != cell)
+}
+
+// A bat's number and its note, once a limit has been noted or taken off. This is what
+// `set_limit` is proved against, so the two share no code.
 spec fn after_noting(bound: Bound, wave: Wave?, number: Wave?, had: Note) -> (Wave?, Note) {
   match (bound, wave) {
     (:lower, none | some(1)) => (number, Note { upper: had.upper })
@@ -113,8 +142,4 @@ spec fn after_noting(bound: Bound, wave: Wave?, number: Wave?, had: Note) -> (Wa
     (:upper, some(upper)) if upper > had.lower => (none, Note { lower: had.lower, upper })
     (:upper, some(upper)) => (none, Note { upper })
   }
-}
-
-fn toggle(edit crosses: List<Cross>, cross: Cross) {
-  if crosses.has(cross) { crosses.retain(other => other != cross) } else { crosses.push(cross) }
 }

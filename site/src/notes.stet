@@ -1,7 +1,7 @@
 // The player's note of which waves a bat may leave in. It has a lower limit, an upper one or both.
 import json { Json }
 import ./comb { Cell }
-import ./roost { Roost, Wave }
+import ./roost { Roost }
 
 pub type Bound = lower | upper
 
@@ -25,17 +25,6 @@ pub fn Note.can_be_noted(self, wave_count: Int) -> Bool {
   not @is_blank()
     and 1 <= @lower <= wave_count
     and (@upper is not some(upper) or @lower < upper <= wave_count)
-}
-
-// This note, with one limit changed or taken off. If it crosses the other, the other goes.
-pub fn Note.setting(self, bound: Bound, wave: Wave?) -> Note {
-  asked = match bound {
-    :lower => Note { ..self, lower: wave else 1 }
-    :upper => Note { ..self, upper: wave }
-  }
-
-  if asked.allows(asked.lower) { return asked }
-  if bound == :lower { Note { lower: asked.lower } } else { Note { upper: asked.upper } }
 }
 
 // Whether all of these notes are right.
