@@ -43,16 +43,8 @@ fn open() {
 }
 
 fn follow(hint: Hint) {
-  cell = hint.cell()
-  playing.select(cell)
-  playing.play(match hint {
-    :next(deduction) => move_for(deduction.fact)
-    :mistake(_, :wave) => :set_wave(none)
-    :mistake(_, :limit(bound)) => :set_limit(bound, none)
-    :mistake(_, :wings) => :set_wings(none)
-    :mistake(_, :cross) => :toggle_cross(session.game.puzzle.answer.bats[cell].wings)
-  })
-
+  playing.select(hint.cell())
+  playing.play(move_for(hint))
   close()
 }
 

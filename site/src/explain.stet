@@ -36,7 +36,7 @@ table describe_slip(slip: Slip) -> Str {
   :wave     => "A doesn’t leave in that wave."
   :limit(_) => "A doesn’t leave within the waves that you’ve noted."
   :wings    => "A’s wings don’t open that way."
-  :cross    => "You’ve ruled out the way that A’s wings really open."
+  :cross(_) => "You’ve ruled out the way that A’s wings really open."
 }
 
 fn explain_deduction(deduction: Deduction, sheet: Sheet) -> Explanation {

@@ -80,7 +80,7 @@ fn expect_true_hints(take game: Game) {
     }
 
     expect crosses + told.crosses == listener.ruled_out
-    game.play(deduction.cell, move_for(deduction.fact))
+    game.play(deduction.cell, move_for(:next(deduction)))
   }
 
   expect game.is_solved()
@@ -130,7 +130,7 @@ test "with no notes or crosses, every hint of the course keeps its bats and its 
       told = explain(:next(deduction), game.sheet)
       for cell in told.lettered { transcript.add("{cell.q},{cell.r} ") }
       transcript.add(told.sentences.join(" "))
-      game.play(deduction.cell, move_for(deduction.fact))
+      game.play(deduction.cell, move_for(:next(deduction)))
     }
   }
 
@@ -144,6 +144,6 @@ test "a hint's first words say which fact to look for, and a mistake is named fo
   expect nudge(:mistake(cell, :wave)).sentences
     == ["Something that you’ve marked on bat A isn’t right."]
   expect explain(:mistake(cell, :wings), Sheet {}).sentences == ["A’s wings don’t open that way."]
-  expect explain(:mistake(cell, :cross), Sheet {}).sentences
+  expect explain(:mistake(cell, :cross(:level)), Sheet {}).sentences
     == ["You’ve ruled out the way that A’s wings really open."]
 }

@@ -1,5 +1,5 @@
 // Finds the easiest thing that the player could work out next.
-import ./comb { Cell }
+import ./comb { Axis, Cell }
 import ./game { Game, Move }
 import ./inferences { Inference, Knowledge, Time, allows, infer, knowledge_from }
 import ./marks { Fact, Marks, fits }
@@ -12,7 +12,7 @@ import ./solver { think_once }
 // two crosses have left its wings one way.
 pub data Deduction { cell: Cell, fact: Fact, chain: List<Inference> }
 
-pub type Slip = wave | limit(Bound) | wings | cross
+pub type Slip = wave | limit(Bound) | wings | cross(Axis)
 
 pub type Hint = mistake(cell: Cell, slip: Slip) | next(Deduction)
 
@@ -23,20 +23,28 @@ pub fn Hint.cell(self) -> Cell {
   }
 }
 
+// What Fill it in or Take it off does to the hint's bat.
+pub fn move_for(hint: Hint) -> Move {
+  match hint {
+    :next(deduction) => match deduction.fact {
+      :wave(wave) => :set_wave(wave)
+      :wings(axis) => :set_wings(axis)
+    }
+    :mistake(_, :wave) => :set_wave(none)
+    :mistake(_, :limit(bound)) => :set_limit(bound, none)
+    :mistake(_, :wings) => :set_wings(none)
+    :mistake(_, :cross(axis)) => :toggle_cross(axis)
+  }
+}
+
 // Reasoning from a wrong mark would lead further astray, so a mistake is pointed out first.
 pub fn hint_for(game: Game) -> Hint? {
   // A hint never gives a wrong fact, and never calls a right mark wrong.
   claim if result is some(:next(it)) { is_true(it.fact, game.puzzle.answer, it.cell) }
   claim if result is some(:mistake(cell, slip)) { is_wrong(game, cell, slip) }
 
-  // While any number, note, wings or cross is wrong, the hint is about a mistake.
-  claim fits(game.puzzle.answer, game.sheet.marks) or result is some(:mistake(_, _))
-  claim leaves_within(game.puzzle.answer, game.sheet.notes) or result is some(:mistake(_, _))
-  claim every cell: Cell {
-    not is_wrong(game, cell, :cross) or result is some(:mistake(_, _))
-  }
-
-  // So nothing new is built on anything wrong, and a sheet that's all right has no mistake.
+  // It's about a mistake just when a number, a note, wings or a cross is wrong, so nothing new is
+  // built on anything wrong.
   claim game.sheet.is_true_of(game.puzzle.answer) == (result is not some(:mistake(_, _)))
 
   // It never gives a fact that's already written.
@@ -62,8 +70,8 @@ spec fn is_wrong(game: Game, cell: Cell, slip: Slip) -> Bool {
     :limit(:lower) => answer.bats.has(cell) and game.note(cell).lower > answer.wave_at(cell)
     :limit(:upper) => game.note(cell).upper is some(upper) and upper < answer.wave_at(cell)
     :wings => game.mark(cell).wings is some(axis) and not is_true(:wings(axis), answer, cell)
-    :cross => any cross in game.sheet.crosses {
-      cross.cell == cell and is_true(:wings(cross.axis), answer, cell)
+    :cross(axis) => {
+      game.sheet.crosses.has(Cross { cell, axis }) and is_true(:wings(axis), answer, cell)
     }
   }
 }
@@ -72,7 +80,9 @@ fn find_mistake(game: Game) -> (Cell, Slip)? {
   claim if result is some((cell, slip)) { is_wrong(game, cell, slip) }
   claim if result is none { fits(game.puzzle.answer, game.sheet.marks) }
   claim if result is none { leaves_within(game.puzzle.answer, game.sheet.notes) }
-  claim every cell: Cell { result is not none or not is_wrong(game, cell, :cross) }
+  claim every cell: Cell, axis: Axis {
+    result is not none or not is_wrong(game, cell, :cross(axis))
+  }
 
   for cell, bat in game.puzzle.answer.bats {
     (mark, note) = (game.mark(cell), game.note(cell))
@@ -80,7 +90,7 @@ fn find_mistake(game: Game) -> (Cell, Slip)? {
     if note.lower > bat.wave { return (cell, :limit(:lower)) }
     if note.upper is some(upper) and upper < bat.wave { return (cell, :limit(:upper)) }
     if mark.wings is some(wings) and wings != bat.wings { return (cell, :wings) }
-    if game.sheet.crosses.has(Cross { cell, axis: bat.wings }) { return (cell, :cross) }
+    if game.sheet.crosses.has(Cross { cell, axis: bat.wings }) { return (cell, :cross(bat.wings)) }
   }
 
   none
@@ -153,12 +163,4 @@ fn fact_after(sheet: Sheet, chain: [Inference], cell: Cell) -> Fact? {
   if written.wave is none and found.wave is some(wave) { return :wave(wave) }
   if written.wings is none and found.wings is some(axis) { return :wings(axis) }
   none
-}
-
-// The move that writes a fact down.
-pub fn move_for(fact: Fact) -> Move {
-  match fact {
-    :wave(wave) => :set_wave(wave)
-    :wings(axis) => :set_wings(axis)
-  }
 }

@@ -17,7 +17,7 @@ test "a mistake is pointed out before anything else" {
     (free, :set_wave(2), :wave),
     (free, :set_limit(:lower, 2), :limit(:lower)),
     (waiting, :set_wings(:rising), :wings),
-    (waiting, :toggle_cross(:level), :cross),
+    (waiting, :toggle_cross(:level), :cross(:level)),
   ]
   for (cell, move, slip) in cases {
     var game = pair()
@@ -39,7 +39,7 @@ fn longest_hint(id: RoostId) -> Int {
   while hint_for(game) is some(:next(deduction)) {
     longest = max(longest, deduction.chain.size)
     before = copy game.sheet
-    game.play(deduction.cell, move_for(deduction.fact))
+    game.play(deduction.cell, move_for(:next(deduction)))
     expect game.sheet != before
   }
 
