@@ -1,7 +1,7 @@
 import test_tabs { css, open_tab, wait }
 import ./catalog { RoostId }
 import ./comb { Axis }
-import ./helpers { bat, drawn, first_lesson, number }
+import ./helpers { bat, drawn, first_lesson, number, type_on }
 import ./labels { axis_title }
 import ./slow_model { waves_by_watching }
 
@@ -14,6 +14,17 @@ test "a newcomer gets the first lesson, with every bat's wings drawn" {
   expect first_lesson.map(((q, r, _)) => drawn(tab, q, r)).join(" ") == `?\ ?/ ?- ?- ?- ?/ ?/ ?\ ?-`
   expect tab.texts(css(".waves button")) == ["1", "2", "3", "4"]
   expect tab.is_visible("0 of 9 bats awake")
+}
+
+test "the first lesson plays as README.md shows, through to the flight" {
+  tab = open_tab("/?roost=lesson-1")
+  number(tab, [(1, 0, 1), (2, 0, 1), (0, 1, 1), (0, 2, 1), (1, 2, 1)])
+  number(tab, [(3, 0, 2), (2, 2, 2)])
+  number(tab, [(3, 1, 3)])
+  type_on(tab, 2, 1, "4")
+  expect first_lesson.map(((q, r, _)) => drawn(tab, q, r)).join(" ") == `1\ 1/ 2- 1- 4- 3/ 1/ 1\ 2-`
+  wait(6s)
+  expect tab.is_visible("The roost is empty: 9 bats in 4 waves.")
 }
 
 test "a number is written, changed, taken off and erased" {
