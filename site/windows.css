@@ -7,7 +7,8 @@
      Sideways  Any other window, such as a phone on its side. The panel is beside the roost.
 
    Stacked and sideways windows are both called small. A window gets each block below whose query
-   it meets, and a later block overrides an earlier one.
+   it meets, and a later block overrides an earlier one. Stet's look has one limit of its own: up
+   to 48rem wide, it hides what's `wide-only`, such as the words beside the help's icon.
 
    The views' own sheets come after this one, so each selector here names a parent to outrank them. */
 
